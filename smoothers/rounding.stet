@@ -1,0 +1,11 @@
+// Arithmetic that takes care over its rounding. Two lines that ought to be level have to come out
+// equal, or the last digit would decide which is on top, and make up a crossing.
+import math { ExactSum }
+
+// Divides a sum, and then corrects the quotient by what's left over. Without that, three readings
+// of 0.1 would average to 0.10000000000000002.
+pub fn quotient(take sum: ExactSum, divisor: F64) -> F64 {
+  estimate = sum.value() / divisor
+  sum.add_product(-estimate, divisor)
+  estimate + sum.value() / divisor
+}

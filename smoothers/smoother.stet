@@ -1,0 +1,32 @@
+// A smoother works out one line from the recent values of another.
+//
+// Every kind splits its work in two. `value_with` looks at the newest value and changes nothing,
+// so it can be called for each revision. `keep` remembers the value once it's final.
+import ./simple { Simple }
+
+pub type Smoother = simple(Simple)
+
+// Returns how many more values have to be kept before `value_with` has an answer.
+pub fn Smoother.missing(self) -> Int {
+  claim result >= 0
+
+  match self {
+    :simple(average) => average.missing()
+  }
+}
+
+pub fn Smoother.value_with(self, newest: F64) -> F64? {
+  claim (result is not none) == (@missing() == 0)
+
+  match self {
+    :simple(average) => average.value_with(newest)
+  }
+}
+
+pub fn Smoother.keep(edit self, newest: F64) {
+  claim @missing() == max((old self).missing() - 1, 0)
+
+  match edit self {
+    :simple(average) => average.keep(newest)
+  }
+}

@@ -1,0 +1,42 @@
+// Returns what the smoother shows at each value.
+fn run(take smoother: Smoother, values: [F64]) -> List<F64?> {
+  var shown = List<F64?>()
+  for value in values {
+    shown.push(smoother.value_with(value))
+    smoother.keep(value)
+  }
+
+  shown
+}
+
+test "a simple average is the mean of the last few values" {
+  expect run(:simple(Simple(3)), [1.0, 2.0, 6.0, 10.0, -1.0]) == [none, none, 3.0, 6.0, 5.0]
+}
+
+// These give the mean of exactly `period` values, with weights of some kind.
+fn windowed_averages(period: Int) -> List<Smoother> { [:simple(Simple(period))] }
+
+fn all_averages(period: Int) -> List<Smoother> { windowed_averages(period) }
+
+type Period = Int where 1 <= it <= 40
+type Value = F64 where -1e100 <= it <= 1e100
+
+test "an average of one value is that value" (values: List<Value>) {
+  for average in windowed_averages(1) {
+    expect run(average, values) == values.map(x => some(F64(x)))
+  }
+}
+
+test "a steady figure averages to exactly itself" (period: Period, value: Value) {
+  for average in all_averages(period) {
+    shown = run(average, List.filled(period + 5, value))
+    expect shown[period..].all(x => x == value)
+  }
+}
+
+test "values that have left the window leave nothing behind" (gone: List<Value>, period: Period) {
+  recent = List.filled_by(period, i => 0.1 * F64(i))
+  for average in windowed_averages(period) {
+    expect run(average, gone + [1e100] + recent).last() == run(average, recent).last()
+  }
+}

@@ -1,0 +1,22 @@
+// The last few final values of a line, oldest first.
+
+pub type Window { capacity: Int, values: Deque<F64> } where values.size <= capacity
+
+pub fn Window.new(capacity: Int) -> Window {
+  require capacity >= 0
+
+  Window { capacity, values: Deque() }
+}
+
+// Returns how many more values it takes to fill the window.
+pub fn Window.missing(self) -> Int { @capacity - @values.size }
+
+// Adds a value, and returns the one that has to leave to make room for it.
+pub fn Window.push(edit self, newest: F64) -> F64? {
+  claim @missing() == max((old self).missing() - 1, 0)
+
+  if @capacity == 0 { return newest }
+  leaving = if @missing() == 0 { @values.pop_front() } else { none }
+  @values.push_back(newest)
+  leaving
+}
