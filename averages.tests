@@ -1,0 +1,70 @@
+// Feeds the readings as final to a new network, and returns what the line showed at each.
+fn shown(plan: Plan, line: Line, readings: [F64]) -> List<F64?> {
+  var network = Network(plan)
+  readings.map(reading => network.feed(reading, :final).value(line))
+}
+
+test "an average of an average waits for the first to warm up" {
+  var plan = Plan()
+  first = plan.simple(plan.readings(), 2)
+  second = plan.simple(first, 3)
+  expect plan.warm_up(plan.readings()) == 1 and plan.warm_up(first) == 2
+  expect plan.warm_up(second) == 4
+
+  readings = [1.0, 3.0, 5.0, 7.0, 15.0]
+  expect shown(plan, first, readings) == [none, 2.0, 4.0, 6.0, 11.0]
+  expect shown(plan, second, readings) == [none, none, none, 4.0, 7.0]
+}
+
+test "the newest reading can be revised until it's final" {
+  var plan = Plan()
+  mean = plan.simple(plan.readings(), 2)
+  var network = Network(plan)
+  network.feed(10.0, :final)
+  expect network.feed(20.0, :provisional).value(mean) == 15.0
+  expect network.feed(90.0, :provisional).value(mean) == 50.0
+  expect network.feed(30.0, :final).value(mean) == 20.0
+  expect network.feed(40.0, :provisional).value(mean) == 35.0
+}
+
+test "only final readings count toward a warm-up" {
+  var plan = Plan()
+  mean = plan.simple(plan.readings(), 2)
+  var network = Network(plan)
+  for _ in 0..5 { expect network.feed(1.0, :provisional).value(mean) is none }
+  expect network.readings_left(mean) == 2 and network.final_count == 0
+  for left in [1, 0, 0] {
+    network.feed(1.0, :final)
+    expect network.readings_left(mean) == left
+  }
+
+  expect network.final_count == 3
+}
+
+test "a reading that's out of range is refused, and changes nothing" {
+  var plan = Plan()
+  mean = plan.simple(plan.readings(), 2)
+  var network = Network(plan)
+  network.feed(1e100, :final)
+  bad = each(F64.nan(), F64.infinity(), -F64.infinity(), 1.1e100, -1.1e100)
+  expect network.feed(bad, each(Mark.all)) fails BadReading { .. }
+  expect network.feed(-1e100, :final).value(mean) == 0.0 and network.final_count == 2
+}
+
+test "networks that share a plan don't share their readings" {
+  var plan = Plan()
+  mean = plan.simple(plan.readings(), 2)
+  var north = Network(plan), south = Network(plan)
+  north.feed(1.0, :final)
+  south.feed(100.0, :final)
+  expect north.feed(3.0, :final).value(mean) == 2.0
+  expect south.feed(300.0, :final).value(mean) == 200.0
+}
+
+test "the longest period takes no memory up front, but can't be waited for twice" {
+  var plan = Plan()
+  longest = plan.simple(plan.readings(), Int.max_value())
+  expect plan.warm_up(longest) == Int.max_value()
+  expect plan.simple(longest, 2) fails :warm_up_too_long
+  expect shown(plan, longest, [1.0, 2.0]) == [none, none]
+}

@@ -1,0 +1,55 @@
+part of averages
+
+// How many values an average looks at.
+pub type Period = Int where it >= 1
+
+// Refers to one line of a plan. Nothing ties it to that plan, so use it only there, and with the
+// plan's networks and their reports.
+pub type Line { index: Size }
+
+Line is Equal
+
+// Describes a network. A line can only be made from lines that exist, so there are no cycles.
+pub type Plan { stages: List<Stage> }
+
+// Why a line wasn't added. The plan is left as it was.
+pub type PlanError = warm_up_too_long
+
+PlanError is Shown {
+  fn text(self) -> Text {
+    match self {
+      :warm_up_too_long => "the line would need more readings than an Int can count"
+    }
+  }
+}
+
+// Returns a plan whose only line is `readings()`.
+pub fn Plan.new() -> Plan { Plan { stages: [Stage { formula: :readings, warm_up: 1 }] } }
+
+// Returns the line of the readings themselves.
+pub fn Plan.readings(self) -> Line { Line { index: 0 } }
+
+// Returns the number of the reading at which the line first has a value, counting from 1.
+pub fn Plan.warm_up(self, line: Line) -> Int {
+  require @has(line)
+
+  @stages[line.index].warm_up
+}
+
+// Adds the mean of the source's last `period` values.
+pub fn Plan.simple(edit self, source: Line, period: Period) -> Line fails PlanError {
+  require @has(source)
+
+  @smooth(source, :simple(Simple(period)))
+}
+
+fn Plan.has(self, line: Line) -> Bool { line.index < @stages.size }
+
+// A smoother is given nothing until its source has warmed up, so their waits add up.
+fn Plan.smooth(edit self, source: Line, take smoother: Smoother) -> Line fails PlanError {
+  require @has(source)
+
+  warm_up = @warm_up(source).checked_add(smoother.missing()) else fail :warm_up_too_long
+  @stages.push(Stage { formula: :smoothed(source.index, smoother), warm_up })
+  Line { index: @stages.size - 1 }
+}

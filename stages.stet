@@ -1,0 +1,31 @@
+// The stages of a network. Each works out one line, from the reading or from earlier stages.
+import ./smoothers/smoother { Smoother }
+
+// A stage names its inputs by their places in the list of stages.
+pub type Formula = readings | smoothed(Size, Smoother)
+
+pub data Stage { formula: Formula, warm_up: Int }
+
+// Returns each stage's value at this reading, or none where it's still warming up.
+pub fn values_at(stages: [Stage], reading: F64) -> List<F64?> {
+  var values = List<F64?>()
+  values.reserve(stages.size)
+  for stage in stages { values.push(stage.formula.value(reading, values)) }
+  values
+}
+
+fn Formula.value(self, reading: F64, earlier: [F64?]) -> F64? {
+  match self {
+    :readings => reading
+    :smoothed(source, smoother) => smoother.value_with(try earlier[source])
+  }
+}
+
+// Has the stages remember a final reading, given the values that `values_at` returned for it.
+pub fn keep(edit stages: [Stage], values: [F64?]) {
+  for edit stage in stages {
+    if edit stage.formula is :smoothed(source, smoother) and values[source] is some(value) {
+      smoother.keep(value)
+    }
+  }
+}
