@@ -8,6 +8,7 @@ part plan
 
 import ./smoothers/simple { Simple }
 import ./smoothers/smoother { Smoother }
+import ./smoothers/weighted { Weighted }
 import ./stages { Formula, Stage, keep, values_at }
 
 // An F64 ends near 1e308. This leaves room to scale a reading, square it and add up a window of

@@ -43,6 +43,14 @@ pub fn Plan.simple(edit self, source: Line, period: Period) -> Line fails PlanEr
   @smooth(source, :simple(Simple(period)))
 }
 
+// Adds the mean of the source's last `period` values, weighted from 1 for the oldest up to `period`
+// for the newest.
+pub fn Plan.weighted(edit self, source: Line, period: Period) -> Line fails PlanError {
+  require @has(source)
+
+  @smooth(source, :weighted(Weighted(period)))
+}
+
 fn Plan.has(self, line: Line) -> Bool { line.index < @stages.size }
 
 // A smoother is given nothing until its source has warmed up, so their waits add up.

@@ -3,8 +3,9 @@
 // Every kind splits its work in two. `value_with` looks at the newest value and changes nothing,
 // so it can be called for each revision. `keep` remembers the value once it's final.
 import ./simple { Simple }
+import ./weighted { Weighted }
 
-pub type Smoother = simple(Simple)
+pub type Smoother = simple(Simple) | weighted(Weighted)
 
 // Returns how many more values have to be kept before `value_with` has an answer.
 pub fn Smoother.missing(self) -> Int {
@@ -12,6 +13,7 @@ pub fn Smoother.missing(self) -> Int {
 
   match self {
     :simple(average) => average.missing()
+    :weighted(average) => average.missing()
   }
 }
 
@@ -20,6 +22,7 @@ pub fn Smoother.value_with(self, newest: F64) -> F64? {
 
   match self {
     :simple(average) => average.value_with(newest)
+    :weighted(average) => average.value_with(newest)
   }
 }
 
@@ -28,5 +31,6 @@ pub fn Smoother.keep(edit self, newest: F64) {
 
   match edit self {
     :simple(average) => average.keep(newest)
+    :weighted(average) => average.keep(newest)
   }
 }

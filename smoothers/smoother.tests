@@ -13,8 +13,14 @@ test "a simple average is the mean of the last few values" {
   expect run(:simple(Simple(3)), [1.0, 2.0, 6.0, 10.0, -1.0]) == [none, none, 3.0, 6.0, 5.0]
 }
 
+test "a weighted average counts the newest value most" {
+  expect run(:weighted(Weighted(3)), [6.0, 12.0, 24.0, 0.0, 6.0]) == [none, none, 17.0, 10.0, 7.0]
+}
+
 // These give the mean of exactly `period` values, with weights of some kind.
-fn windowed_averages(period: Int) -> List<Smoother> { [:simple(Simple(period))] }
+fn windowed_averages(period: Int) -> List<Smoother> {
+  [:simple(Simple(period)), :weighted(Weighted(period))]
+}
 
 fn all_averages(period: Int) -> List<Smoother> { windowed_averages(period) }
 
