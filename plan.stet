@@ -51,6 +51,14 @@ pub fn Plan.weighted(edit self, source: Line, period: Period) -> Line fails Plan
   @smooth(source, :weighted(Weighted(period)))
 }
 
+// Adds an average that starts at the mean of the source's first `period` values, and then moves
+// 2 / (period + 1) of the way to each new one.
+pub fn Plan.exponential(edit self, source: Line, period: Period) -> Line fails PlanError {
+  require @has(source)
+
+  @smooth(source, :exponential(Exponential(period)))
+}
+
 fn Plan.has(self, line: Line) -> Bool { line.index < @stages.size }
 
 // A smoother is given nothing until its source has warmed up, so their waits add up.

@@ -9,3 +9,10 @@ pub fn quotient(take sum: ExactSum, divisor: F64) -> F64 {
   sum.add_product(-estimate, divisor)
   estimate + sum.value() / divisor
 }
+
+// Moves from `start` toward `target`, by a weight from 0 to 1. It measures from the nearer end, so
+// it never overshoots, and a weight of 1 gives exactly `target` however large `start` is.
+pub fn blend(start: F64, target: F64, weight: F64) -> F64 {
+  gap = target - start
+  if weight < 0.5 { start + weight * gap } else { target - (1.0 - weight) * gap }
+}

@@ -2,10 +2,11 @@
 //
 // Every kind splits its work in two. `value_with` looks at the newest value and changes nothing,
 // so it can be called for each revision. `keep` remembers the value once it's final.
+import ./exponential { Exponential }
 import ./simple { Simple }
 import ./weighted { Weighted }
 
-pub type Smoother = simple(Simple) | weighted(Weighted)
+pub type Smoother = simple(Simple) | weighted(Weighted) | exponential(Exponential)
 
 // Returns how many more values have to be kept before `value_with` has an answer.
 pub fn Smoother.missing(self) -> Int {
@@ -14,6 +15,7 @@ pub fn Smoother.missing(self) -> Int {
   match self {
     :simple(average) => average.missing()
     :weighted(average) => average.missing()
+    :exponential(average) => average.missing()
   }
 }
 
@@ -23,6 +25,7 @@ pub fn Smoother.value_with(self, newest: F64) -> F64? {
   match self {
     :simple(average) => average.value_with(newest)
     :weighted(average) => average.value_with(newest)
+    :exponential(average) => average.value_with(newest)
   }
 }
 
@@ -32,5 +35,6 @@ pub fn Smoother.keep(edit self, newest: F64) {
   match edit self {
     :simple(average) => average.keep(newest)
     :weighted(average) => average.keep(newest)
+    :exponential(average) => average.keep(newest)
   }
 }

@@ -17,18 +17,25 @@ test "a weighted average counts the newest value most" {
   expect run(:weighted(Weighted(3)), [6.0, 12.0, 24.0, 0.0, 6.0]) == [none, none, 17.0, 10.0, 7.0]
 }
 
+test "an exponential average starts at a mean, and then closes part of each gap" {
+  shown = run(:exponential(Exponential(3)), [1.0, 2.0, 6.0, 11.0, -1.0])
+  expect shown == [none, none, 3.0, 7.0, 3.0]
+}
+
 // These give the mean of exactly `period` values, with weights of some kind.
 fn windowed_averages(period: Int) -> List<Smoother> {
   [:simple(Simple(period)), :weighted(Weighted(period))]
 }
 
-fn all_averages(period: Int) -> List<Smoother> { windowed_averages(period) }
+fn all_averages(period: Int) -> List<Smoother> {
+  windowed_averages(period) + [:exponential(Exponential(period))]
+}
 
 type Period = Int where 1 <= it <= 40
 type Value = F64 where -1e100 <= it <= 1e100
 
 test "an average of one value is that value" (values: List<Value>) {
-  for average in windowed_averages(1) {
+  for average in windowed_averages(1) + [:exponential(Exponential(1))] {
     expect run(average, values) == values.map(x => some(F64(x)))
   }
 }
@@ -44,5 +51,15 @@ test "values that have left the window leave nothing behind" (gone: List<Value>,
   recent = List.filled_by(period, i => 0.1 * F64(i))
   for average in windowed_averages(period) {
     expect run(average, gone + [1e100] + recent).last() == run(average, recent).last()
+  }
+}
+
+test "an average stays between the values that it was given" (period: Period, values: List<Value>) {
+  for average in all_averages(period) {
+    for at, shown in run(average, values + values) {
+      value = shown else continue
+      given = (values + values)[..at + 1]
+      expect given.any(x => x <= value) and given.any(x => x >= value)
+    }
   }
 }

@@ -1,0 +1,46 @@
+// Starts at the mean of the first `period` values, and then moves 2 / (period + 1) of the way to
+// each new one.
+import math { ExactSum }
+import ./rounding { blend, quotient }
+
+pub type Exponential { period: Int, phase: Phase }
+
+type Phase = starting(missing: Count, sum: ExactSum) | running(previous: F64)
+type Count = Int where it >= 0
+
+pub fn Exponential.new(period: Int) -> Exponential {
+  require period >= 1
+
+  Exponential { period, phase: :starting(period - 1, ExactSum()) }
+}
+
+// Returns the weight that an exponential average with this period gives to the newest value.
+pub fn newest_weight(period: Int) -> F64 { 2.0 / (F64(period) + 1.0) }
+
+pub fn Exponential.missing(self) -> Int {
+  match @phase {
+    :starting(missing, _) => missing
+    :running(_) => 0
+  }
+}
+
+pub fn Exponential.value_with(self, newest: F64) -> F64? {
+  match @phase {
+    :starting(0, earlier) => {
+      var sum = copy earlier
+      sum.add(newest)
+      quotient(sum, F64(@period))
+    }
+    :starting(_, _) => none
+    :running(previous) => blend(previous, newest, newest_weight(@period))
+  }
+}
+
+pub fn Exponential.keep(edit self, newest: F64) {
+  if @value_with(newest) is some(value) {
+    @phase = :running(value)
+  } else if edit @phase is :starting(missing, sum) {
+    missing -= 1
+    sum.add(newest)
+  }
+}
