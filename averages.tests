@@ -68,3 +68,10 @@ test "the longest period takes no memory up front, but can't be waited for twice
   expect plan.simple(longest, 2) fails :warm_up_too_long
   expect shown(plan, longest, [1.0, 2.0]) == [none, none]
 }
+
+test "an adaptive average needs one reading more than its period, and its speeds in order" {
+  var plan = Plan()
+  expect plan.adaptive(plan.readings(), 10, fast: 30, slow: 2) fails :fast_exceeds_slow
+  adaptive = plan.adaptive(plan.readings(), 10)
+  expect plan.warm_up(adaptive) == 11
+}

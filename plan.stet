@@ -13,11 +13,12 @@ Line is Equal
 pub type Plan { stages: List<Stage> }
 
 // Why a line wasn't added. The plan is left as it was.
-pub type PlanError = warm_up_too_long
+pub type PlanError = fast_exceeds_slow | warm_up_too_long
 
 PlanError is Shown {
   fn text(self) -> Text {
     match self {
+      :fast_exceeds_slow => "an adaptive average's fast period can't be longer than its slow one"
       :warm_up_too_long => "the line would need more readings than an Int can count"
     }
   }
@@ -57,6 +58,23 @@ pub fn Plan.exponential(edit self, source: Line, period: Period) -> Line fails P
   require @has(source)
 
   @smooth(source, :exponential(Exponential(period)))
+}
+
+// Adds Kaufman's adaptive average. It compares how far the source got in its last `period` steps
+// with how far it traveled. From that it picks a weight between those of exponential averages with
+// the periods `slow` and `fast`, and squares it.
+pub fn Plan.adaptive(
+  edit self,
+  source: Line,
+  period: Period,
+  fast: Period = 2,
+  slow: Period = 30,
+) -> Line fails PlanError {
+  require @has(source)
+
+  // Swapped periods would give an average that chases noise and ignores trends.
+  if fast > slow { fail :fast_exceeds_slow }
+  @smooth(source, :adaptive(Adaptive(period, fast, slow)))
 }
 
 fn Plan.has(self, line: Line) -> Bool { line.index < @stages.size }

@@ -2,11 +2,16 @@
 //
 // Every kind splits its work in two. `value_with` looks at the newest value and changes nothing,
 // so it can be called for each revision. `keep` remembers the value once it's final.
+import ./adaptive { Adaptive }
 import ./exponential { Exponential }
 import ./simple { Simple }
 import ./weighted { Weighted }
 
-pub type Smoother = simple(Simple) | weighted(Weighted) | exponential(Exponential)
+pub type Smoother =
+  | simple(Simple)
+  | weighted(Weighted)
+  | exponential(Exponential)
+  | adaptive(Adaptive)
 
 // Returns how many more values have to be kept before `value_with` has an answer.
 pub fn Smoother.missing(self) -> Int {
@@ -16,6 +21,7 @@ pub fn Smoother.missing(self) -> Int {
     :simple(average) => average.missing()
     :weighted(average) => average.missing()
     :exponential(average) => average.missing()
+    :adaptive(average) => average.missing()
   }
 }
 
@@ -26,6 +32,7 @@ pub fn Smoother.value_with(self, newest: F64) -> F64? {
     :simple(average) => average.value_with(newest)
     :weighted(average) => average.value_with(newest)
     :exponential(average) => average.value_with(newest)
+    :adaptive(average) => average.value_with(newest)
   }
 }
 
@@ -36,5 +43,6 @@ pub fn Smoother.keep(edit self, newest: F64) {
     :simple(average) => average.keep(newest)
     :weighted(average) => average.keep(newest)
     :exponential(average) => average.keep(newest)
+    :adaptive(average) => average.keep(newest)
   }
 }

@@ -22,13 +22,25 @@ test "an exponential average starts at a mean, and then closes part of each gap"
   expect shown == [none, none, 3.0, 7.0, 3.0]
 }
 
+test "an adaptive average follows a trend, and holds back in noise" {
+  // The weights are 1 and 1/4. The efficiencies are 1, 0, 1/3, 1 and, standing still, 1.
+  shown = run(:adaptive(Adaptive(2, 1, 7)), [0.0, 8.0, 24.0, 8.0, 16.0, 16.0, 16.0])
+  expect shown == [none, none, 24.0, 23.0, 21.25, 16.0, 16.0]
+}
+
+test "an adaptive average starts from the value before its first" {
+  // The weight is 1/2, squared.
+  expect run(:adaptive(Adaptive(2, 3, 3)), [100.0, 8.0, 16.0]) == [none, none, 10.0]
+}
+
 // These give the mean of exactly `period` values, with weights of some kind.
 fn windowed_averages(period: Int) -> List<Smoother> {
   [:simple(Simple(period)), :weighted(Weighted(period))]
 }
 
 fn all_averages(period: Int) -> List<Smoother> {
-  windowed_averages(period) + [:exponential(Exponential(period))]
+  windowed_averages(period)
+    + [:exponential(Exponential(period)), :adaptive(Adaptive(period, 1, 30))]
 }
 
 type Period = Int where 1 <= it <= 40

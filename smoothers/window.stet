@@ -11,6 +11,10 @@ pub fn Window.new(capacity: Int) -> Window {
 // Returns how many more values it takes to fill the window.
 pub fn Window.missing(self) -> Int { @capacity - @values.size }
 
+pub fn Window.first(self) -> F64? { @values.first() }
+
+pub fn Window.last(self) -> F64? { @values.last() }
+
 // Adds a value, and returns the one that has to leave to make room for it.
 pub fn Window.push(edit self, newest: F64) -> F64? {
   claim @missing() == max((old self).missing() - 1, 0)
