@@ -11,11 +11,14 @@ import ./smoothers/exponential { Exponential }
 import ./smoothers/simple { Simple }
 import ./smoothers/smoother { Smoother }
 import ./smoothers/weighted { Weighted }
-import ./stages { Formula, Stage, keep, values_at }
+import ./stages { Formula, Operation, Stage, keep, values_at }
 
 // An F64 ends near 1e308. This leaves room to scale a reading, square it and add up a window of
 // the squares, so a reading that was accepted can't overflow later.
 pub const largest_reading = 1e100
+
+// No line may be able to get further from 0 than this. The sum of 2^63 of its squares is finite.
+const largest_reach = 1e140
 
 // A provisional reading is a guess at the next final one, and any number of them may come first.
 pub type Mark = provisional | final

@@ -75,3 +75,55 @@ test "an adaptive average needs one reading more than its period, and its speeds
   adaptive = plan.adaptive(plan.readings(), 10)
   expect plan.warm_up(adaptive) == 11
 }
+
+test "a sum or a difference waits for the slower of its inputs" {
+  var plan = Plan()
+  fast = plan.simple(plan.readings(), 2)
+  slow = plan.simple(plan.readings(), 3)
+  gap = plan.difference(fast, slow)
+  total = plan.sum(slow, fast)
+  expect plan.warm_up(gap) == 3 and plan.warm_up(total) == 3
+
+  readings = [0.0, 6.0, 12.0, 0.0]
+  expect shown(plan, gap, readings) == [none, none, 3.0, 0.0]
+  expect shown(plan, total, readings) == [none, none, 15.0, 12.0]
+}
+
+test "a constant is ready at once, and a scaled line as soon as its source" {
+  var plan = Plan()
+  level = plan.constant(-7.0)
+  mean = plan.simple(plan.readings(), 2)
+  flipped = plan.scaled(mean, -2.0)
+  expect shown(plan, level, [1.0, 2.0]) == [-7.0, -7.0]
+  expect shown(plan, flipped, [1.0, 2.0]) == [none, -3.0]
+}
+
+test "a Hull average, built from parts, tracks a steady climb without lag" {
+  var plan = Plan()
+  half = plan.weighted(plan.readings(), 2)
+  whole = plan.weighted(plan.readings(), 4)
+  doubled = plan.scaled(half, 2.0)
+  ahead = plan.difference(doubled, whole)
+  hull = plan.weighted(ahead, 2)
+  expect shown(plan, hull, [3.0, 6.0, 9.0, 12.0, 15.0, 18.0])
+    == [none, none, none, none, 15.0, 18.0]
+}
+
+test "a plan refuses a number that's out of range" {
+  var plan = Plan()
+  bad = each(F64.nan(), F64.infinity(), -1.1e100)
+  expect plan.constant(bad) fails :bad_number(_)
+  expect plan.scaled(plan.readings(), bad) fails :bad_number(_)
+}
+
+test "a plan refuses a line that some reading could overflow" {
+  var plan = Plan()
+  large = plan.scaled(plan.readings(), -9e39)
+  mean = plan.simple(large, 2)
+  expect plan.scaled(mean, -2.0) fails :could_overflow
+  expect plan.sum(mean, large) fails :could_overflow
+  expect plan.difference(mean, large) fails :could_overflow
+
+  level = plan.constant(-1e100)
+  expect plan.scaled(level, 1e41) fails :could_overflow
+}

@@ -13,11 +13,15 @@ Line is Equal
 pub type Plan { stages: List<Stage> }
 
 // Why a line wasn't added. The plan is left as it was.
-pub type PlanError = fast_exceeds_slow | warm_up_too_long
+pub type PlanError = bad_number(F64) | could_overflow | fast_exceeds_slow | warm_up_too_long
 
 PlanError is Shown {
   fn text(self) -> Text {
     match self {
+      :bad_number(number) =>
+        "a plan's numbers have to be between -1e100 and 1e100, but one was {number}"
+      :could_overflow =>
+        "the line could overflow, since readings of up to 1e100 could take it past 1e140"
       :fast_exceeds_slow => "an adaptive average's fast period can't be longer than its slow one"
       :warm_up_too_long => "the line would need more readings than an Int can count"
     }
@@ -25,7 +29,9 @@ PlanError is Shown {
 }
 
 // Returns a plan whose only line is `readings()`.
-pub fn Plan.new() -> Plan { Plan { stages: [Stage { formula: :readings, warm_up: 1 }] } }
+pub fn Plan.new() -> Plan {
+  Plan { stages: [Stage { formula: :readings, warm_up: 1, reach: largest_reading }] }
+}
 
 // Returns the line of the readings themselves.
 pub fn Plan.readings(self) -> Line { Line { index: 0 } }
@@ -77,13 +83,64 @@ pub fn Plan.adaptive(
   @smooth(source, :adaptive(Adaptive(period, fast, slow)))
 }
 
+// Adds a level line, such as a threshold.
+pub fn Plan.constant(edit self, value: F64) -> Line fails PlanError {
+  if not is_in_range(value) { fail :bad_number(value) }
+  @add(Stage { formula: :constant(value), warm_up: 1, reach: value.abs() })
+}
+
+// Adds `source` times `factor`.
+pub fn Plan.scaled(edit self, source: Line, factor: F64) -> Line fails PlanError {
+  require @has(source)
+
+  if not is_in_range(factor) { fail :bad_number(factor) }
+  reach = factor.abs() * @reach(source)
+  @add(Stage { formula: :scaled(source.index, factor), warm_up: @warm_up(source), reach })
+}
+
+// Adds `left` plus `right`.
+pub fn Plan.sum(edit self, left: Line, right: Line) -> Line fails PlanError {
+  require @has(left), @has(right)
+
+  @combine(left, :plus, right)
+}
+
+// Adds `left` minus `right`.
+pub fn Plan.difference(edit self, left: Line, right: Line) -> Line fails PlanError {
+  require @has(left), @has(right)
+
+  @combine(left, :minus, right)
+}
+
 fn Plan.has(self, line: Line) -> Bool { line.index < @stages.size }
+
+fn Plan.reach(self, line: Line) -> F64 {
+  require @has(line)
+
+  @stages[line.index].reach
+}
 
 // A smoother is given nothing until its source has warmed up, so their waits add up.
 fn Plan.smooth(edit self, source: Line, take smoother: Smoother) -> Line fails PlanError {
   require @has(source)
 
   warm_up = @warm_up(source).checked_add(smoother.missing()) else fail :warm_up_too_long
-  @stages.push(Stage { formula: :smoothed(source.index, smoother), warm_up })
+  @add(Stage { formula: :smoothed(source.index, smoother), warm_up, reach: @reach(source) })
+}
+
+// Two inputs warm up side by side, so the slower one decides.
+fn Plan.combine(edit self, left: Line, operation: Operation, right: Line) -> Line fails PlanError {
+  require @has(left), @has(right)
+
+  @add(Stage {
+    formula: :combined(left.index, operation, right.index),
+    warm_up: max(@warm_up(left), @warm_up(right)),
+    reach: @reach(left) + @reach(right),
+  })
+}
+
+fn Plan.add(edit self, take stage: Stage) -> Line fails PlanError {
+  if stage.reach > largest_reach { fail :could_overflow }
+  @stages.push(stage)
   Line { index: @stages.size - 1 }
 }

@@ -2,9 +2,18 @@
 import ./smoothers/smoother { Smoother }
 
 // A stage names its inputs by their places in the list of stages.
-pub type Formula = readings | smoothed(Size, Smoother)
+pub type Formula =
+  | readings
+  | constant(F64)
+  | smoothed(Size, Smoother)
+  | scaled(Size, F64)
+  | combined(Size, Operation, Size)
 
-pub data Stage { formula: Formula, warm_up: Int }
+pub type Operation = plus | minus
+
+// Whatever the readings are, the stage's value is no further from 0 than `reach`, give or take
+// some rounding.
+pub data Stage { formula: Formula, warm_up: Int, reach: F64 }
 
 // Returns each stage's value at this reading, or none where it's still warming up.
 pub fn values_at(stages: [Stage], reading: F64) -> List<F64?> {
@@ -17,7 +26,17 @@ pub fn values_at(stages: [Stage], reading: F64) -> List<F64?> {
 fn Formula.value(self, reading: F64, earlier: [F64?]) -> F64? {
   match self {
     :readings => reading
+    :constant(value) => value
     :smoothed(source, smoother) => smoother.value_with(try earlier[source])
+    :scaled(source, factor) => factor * (try earlier[source])
+    :combined(left, operation, right) => operation.apply(try earlier[left], try earlier[right])
+  }
+}
+
+fn Operation.apply(self, left: F64, right: F64) -> F64 {
+  match self {
+    :plus => left + right
+    :minus => left - right
   }
 }
 
