@@ -7,6 +7,7 @@ pub module
 part plan
 
 import ./smoothers/adaptive { Adaptive }
+import ./smoothers/deviation { Deviation }
 import ./smoothers/exponential { Exponential }
 import ./smoothers/simple { Simple }
 import ./smoothers/smoother { Smoother }

@@ -127,3 +127,26 @@ test "a plan refuses a line that some reading could overflow" {
   level = plan.constant(-1e100)
   expect plan.scaled(level, 1e41) fails :could_overflow
 }
+
+test "Bollinger bands lie some deviations from a mean" {
+  var plan = Plan()
+  middle = plan.simple(plan.readings(), 2)
+  spread = plan.deviation(plan.readings(), 2)
+  bands = plan.bands(middle, spread, 2.0)
+  expect shown(plan, bands.lower, [1.0, 3.0, 9.0]) == [none, 0.0, 0.0]
+  expect shown(plan, bands.upper, [1.0, 3.0, 9.0]) == [none, 4.0, 12.0]
+}
+
+test "an envelope's bands keep their places when the figure goes negative" {
+  var plan = Plan()
+  bands = plan.bands(plan.readings(), plan.readings(), each(0.25, -0.25))
+  expect shown(plan, bands.lower, [8.0, -8.0]) == [6.0, -10.0]
+  expect shown(plan, bands.upper, [8.0, -8.0]) == [10.0, -6.0]
+}
+
+test "bands that are refused add neither line" {
+  var plan = Plan()
+  expect plan.bands(plan.readings(), plan.readings(), F64.nan()) fails :bad_number(_)
+  expect plan.bands(plan.readings(), plan.readings(), 1e41) fails :could_overflow
+  expect plan.stages.size == 1
+}

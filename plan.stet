@@ -9,6 +9,8 @@ pub type Line { index: Size }
 
 Line is Equal
 
+pub data Bands { lower: Line, upper: Line }
+
 // Describes a network. A line can only be made from lines that exist, so there are no cycles.
 pub type Plan { stages: List<Stage> }
 
@@ -83,6 +85,13 @@ pub fn Plan.adaptive(
   @smooth(source, :adaptive(Adaptive(period, fast, slow)))
 }
 
+// Adds the population standard deviation of the source's last `period` values.
+pub fn Plan.deviation(edit self, source: Line, period: Period) -> Line fails PlanError {
+  require @has(source)
+
+  @smooth(source, :deviation(Deviation(period)))
+}
+
 // Adds a level line, such as a threshold.
 pub fn Plan.constant(edit self, value: F64) -> Line fails PlanError {
   if not is_in_range(value) { fail :bad_number(value) }
@@ -112,6 +121,19 @@ pub fn Plan.difference(edit self, left: Line, right: Line) -> Line fails PlanErr
   @combine(left, :minus, right)
 }
 
+// Adds a line on each side of `middle`, at `width` times `spread` from it. The signs of those two
+// are ignored, so the bands never change places.
+pub fn Plan.bands(edit self, middle: Line, spread: Line, width: F64) -> Bands fails PlanError {
+  require @has(middle), @has(spread)
+
+  if not is_in_range(width) { fail :bad_number(width) }
+
+  // The two have the same reach, so if the first is accepted then so is the second.
+  lower = @combine(middle, :offset(-width.abs()), spread)
+  upper = @combine(middle, :offset(width.abs()), spread)
+  Bands { lower, upper }
+}
+
 fn Plan.has(self, line: Line) -> Bool { line.index < @stages.size }
 
 fn Plan.reach(self, line: Line) -> F64 {
@@ -135,7 +157,7 @@ fn Plan.combine(edit self, left: Line, operation: Operation, right: Line) -> Lin
   @add(Stage {
     formula: :combined(left.index, operation, right.index),
     warm_up: max(@warm_up(left), @warm_up(right)),
-    reach: @reach(left) + @reach(right),
+    reach: operation.reach(@reach(left), @reach(right)),
   })
 }
 

@@ -9,7 +9,8 @@ pub type Formula =
   | scaled(Size, F64)
   | combined(Size, Operation, Size)
 
-pub type Operation = plus | minus
+// `offset` adds a multiple of the right side's size, whatever its sign.
+pub type Operation = plus | minus | offset(F64)
 
 // Whatever the readings are, the stage's value is no further from 0 than `reach`, give or take
 // some rounding.
@@ -37,6 +38,15 @@ fn Operation.apply(self, left: F64, right: F64) -> F64 {
   match self {
     :plus => left + right
     :minus => left - right
+    :offset(factor) => left + factor * right.abs()
+  }
+}
+
+// Returns how far from 0 the result can get, given how far each side can.
+pub fn Operation.reach(self, left: F64, right: F64) -> F64 {
+  match self {
+    :plus | :minus => left + right
+    :offset(factor) => left + factor.abs() * right
   }
 }
 

@@ -3,6 +3,7 @@
 // Every kind splits its work in two. `value_with` looks at the newest value and changes nothing,
 // so it can be called for each revision. `keep` remembers the value once it's final.
 import ./adaptive { Adaptive }
+import ./deviation { Deviation }
 import ./exponential { Exponential }
 import ./simple { Simple }
 import ./weighted { Weighted }
@@ -12,6 +13,7 @@ pub type Smoother =
   | weighted(Weighted)
   | exponential(Exponential)
   | adaptive(Adaptive)
+  | deviation(Deviation)
 
 // Returns how many more values have to be kept before `value_with` has an answer.
 pub fn Smoother.missing(self) -> Int {
@@ -22,6 +24,7 @@ pub fn Smoother.missing(self) -> Int {
     :weighted(average) => average.missing()
     :exponential(average) => average.missing()
     :adaptive(average) => average.missing()
+    :deviation(spread) => spread.missing()
   }
 }
 
@@ -33,6 +36,7 @@ pub fn Smoother.value_with(self, newest: F64) -> F64? {
     :weighted(average) => average.value_with(newest)
     :exponential(average) => average.value_with(newest)
     :adaptive(average) => average.value_with(newest)
+    :deviation(spread) => spread.value_with(newest)
   }
 }
 
@@ -44,5 +48,6 @@ pub fn Smoother.keep(edit self, newest: F64) {
     :weighted(average) => average.keep(newest)
     :exponential(average) => average.keep(newest)
     :adaptive(average) => average.keep(newest)
+    :deviation(spread) => spread.keep(newest)
   }
 }

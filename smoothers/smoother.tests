@@ -75,3 +75,23 @@ test "an average stays between the values that it was given" (period: Period, va
     }
   }
 }
+
+test "a deviation keeps its digits however far the values are from 0" {
+  base = each(0.0, 1e9, -4e15)
+  values = [50.0, 2.0, 4.0, 4.0, 4.0, 5.0, 5.0, 7.0, 9.0].map(x => base + x)
+  expect run(:deviation(Deviation(8)), values)[8] == 2.0
+}
+
+test "a deviation is right even where no F64 holds the mean" {
+  expect run(:deviation(Deviation(2)), [1.0, 1.0 + F64.epsilon()]) == [none, F64.epsilon() / 2.0]
+}
+
+test "a steady figure has no deviation, whatever came before" (
+  before: List<Value>,
+  period: Period,
+  value: Value,
+) {
+  shown = run(:deviation(Deviation(period)), before + List.filled(period, value))
+  expect shown[period - 1..].all(x => x is some(spread) and 0.0 <= spread <= 1.1e100)
+  expect shown[shown.size - 1] == 0.0
+}
