@@ -6,6 +6,7 @@ pub module
 
 part plan
 
+import ./crossings { Watcher }
 import ./smoothers/adaptive { Adaptive }
 import ./smoothers/deviation { Deviation }
 import ./smoothers/exponential { Exponential }
@@ -24,6 +25,9 @@ const largest_reach = 1e140
 // A provisional reading is a guess at the next final one, and any number of them may come first.
 pub type Mark = provisional | final
 
+// `:up` or `:down`.
+pub type Direction = crossings.Direction
+
 // The reading was NaN, infinite, or further from 0 than `largest_reading`.
 pub data BadReading { reading: F64 }
 
@@ -34,24 +38,28 @@ BadReading is Shown {
 }
 
 // A plan at work on one series of readings. It remembers only the final ones.
-pub type Network { stages: List<Stage>, pub readonly final_count: Size }
+pub type Network { stages: List<Stage>, watchers: List<Watcher>, pub readonly final_count: Size }
 
 // What a network showed at one reading.
-pub type Report { values: List<F64?> }
+pub type Report { pub readonly mark: Mark, values: List<F64?>, turns: List<Direction?> }
 
 // One plan can start any number of networks, and its lines work with all of them.
-pub fn Network.new(plan: Plan) -> Network { Network { stages: plan.stages, final_count: 0 } }
+pub fn Network.new(plan: Plan) -> Network {
+  Network { stages: plan.stages, watchers: plan.watchers, final_count: 0 }
+}
 
 // Works out every line at this reading. Only a final reading changes the network.
 pub fn Network.feed(edit self, reading: F64, mark: Mark) -> ignorable Report fails BadReading {
   if not is_in_range(reading) { fail BadReading { reading } }
   values = values_at(@stages, reading)
+  turns = @watchers.map(watcher => watcher.crossing_at(values))
   if mark is :final {
     keep(edit @stages, values)
+    for edit watcher in @watchers { watcher.keep(values) }
     @final_count += 1
   }
 
-  Report { values }
+  Report { mark, values, turns }
 }
 
 fn is_in_range(number: F64) -> Bool { number.abs() <= largest_reading }
@@ -69,4 +77,19 @@ pub fn Report.value(self, line: Line) -> F64? {
   require line.index < @values.size
 
   @values[line.index]
+}
+
+// Returns the way that the watched line crossed the other at this reading. Only a final reading
+// has crossings, so one is never repeated or taken back.
+pub fn Report.crossing(self, watch: Watch) -> Direction? {
+  require watch.index < @turns.size
+
+  if @mark is :final { @turns[watch.index] } else { none }
+}
+
+// Returns the crossing that this provisional reading would make if it were final.
+pub fn Report.pending_crossing(self, watch: Watch) -> Direction? {
+  require watch.index < @turns.size
+
+  if @mark is :provisional { @turns[watch.index] } else { none }
 }

@@ -150,3 +150,61 @@ test "bands that are refused add neither line" {
   expect plan.bands(plan.readings(), plan.readings(), 1e41) fails :could_overflow
   expect plan.stages.size == 1
 }
+
+// Feeds the readings as final to a new network, and returns the crossing at each.
+fn crossed(plan: Plan, watch: Watch, readings: [F64]) -> List<Direction?> {
+  var network = Network(plan)
+  readings.map(reading => network.feed(reading, :final).crossing(watch))
+}
+
+fn watch_zero(edit plan: Plan) -> Watch {
+  zero = plan.constant(0.0)
+  plan.watch(plan.readings(), zero)
+}
+
+test "a fast average overtakes a slow one, and falls back" {
+  var plan = Plan()
+  fast = plan.simple(plan.readings(), 2)
+  slow = plan.simple(plan.readings(), 3)
+  watch = plan.watch(fast, slow)
+  opposite = plan.watch(slow, fast)
+  readings = [9.0, 6.0, 3.0, 12.0, 15.0, 0.0]
+  expect crossed(plan, watch, readings) == [none, none, none, :up, none, :down]
+  expect crossed(plan, opposite, readings) == [none, none, none, :down, none, :up]
+}
+
+test "touching isn't crossing, but passing through is" {
+  var plan = Plan()
+  watch = watch_zero(edit plan)
+  expect crossed(plan, watch, [-1.0, 0.0, -1.0, -0.0, -1.0]).all(crossing => crossing is none)
+  expect crossed(plan, watch, [-1.0, 0.0, 0.0, 1.0]) == [none, none, none, :up]
+}
+
+test "lines that start level don't cross by parting" {
+  var plan = Plan()
+  watch = watch_zero(edit plan)
+  expect crossed(plan, watch, [0.0, 0.0, 1.0, -1.0]) == [none, none, none, :down]
+}
+
+test "a provisional crossing is only pending, and can be taken back" {
+  var plan = Plan()
+  watch = watch_zero(edit plan)
+  var network = Network(plan)
+  network.feed(-1.0, :final)
+  guess = network.feed(1.0, :provisional)
+  expect guess.pending_crossing(watch) == :up and guess.crossing(watch) is none
+  expect network.feed(-2.0, :provisional).pending_crossing(watch) is none
+  expect network.feed(-2.0, :final).crossing(watch) is none
+
+  settled = network.feed(1.0, :final)
+  expect settled.crossing(watch) == :up and settled.pending_crossing(watch) is none
+}
+
+test "rounding makes up no crossing when a climb levels off" (tenths: u8) {
+  var plan = Plan()
+  fast = plan.weighted(plan.readings(), 3)
+  slow = plan.simple(plan.readings(), 7)
+  watch = plan.watch(fast, slow)
+  readings = List.filled_by(60, i => 0.1 * F64(Int(tenths) + min(i, 20)))
+  expect crossed(plan, watch, readings).all(crossing => crossing is none)
+}

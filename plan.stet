@@ -9,10 +9,15 @@ pub type Line { index: Size }
 
 Line is Equal
 
+// Refers to a pair of lines whose crossings are reported. Like a Line, it belongs to one plan.
+pub type Watch { index: Size }
+
+Watch is Equal
+
 pub data Bands { lower: Line, upper: Line }
 
 // Describes a network. A line can only be made from lines that exist, so there are no cycles.
-pub type Plan { stages: List<Stage> }
+pub type Plan { stages: List<Stage>, watchers: List<Watcher> = [] }
 
 // Why a line wasn't added. The plan is left as it was.
 pub type PlanError = bad_number(F64) | could_overflow | fast_exceeds_slow | warm_up_too_long
@@ -132,6 +137,15 @@ pub fn Plan.bands(edit self, middle: Line, spread: Line, width: F64) -> Bands fa
   lower = @combine(middle, :offset(-width.abs()), spread)
   upper = @combine(middle, :offset(width.abs()), spread)
   Bands { lower, upper }
+}
+
+// Asks for the crossings of two lines. `:up` means that `line` has gone from below `other` to above
+// it. A line that only touches the other and turns back hasn't crossed it.
+pub fn Plan.watch(edit self, line: Line, other: Line) -> Watch {
+  require @has(line), @has(other)
+
+  @watchers.push(Watcher { line: line.index, other: other.index })
+  Watch { index: @watchers.size - 1 }
 }
 
 fn Plan.has(self, line: Line) -> Bool { line.index < @stages.size }
