@@ -1,0 +1,222 @@
+// Compares generated networks with the textbook formulas, worked out from the whole history.
+//
+// Each line is checked against what its inputs really showed. That keeps the tolerance tight,
+// where a long chain would otherwise magnify the model's own rounding.
+import averages { Direction, Line, Network, Plan, Report }
+import random
+
+type Period = Int where 1 <= it <= 6
+type Tenths = Int where -30 <= it <= 30
+
+type Kind =
+  | simple(Period)
+  | weighted(Period)
+  | exponential(Period)
+  | adaptive(Period, Period, Period)  // The last is how much longer `slow` is than `fast`, plus 1.
+  | deviation(Period)
+  | constant(Tenths)
+  | scaled(Tenths)
+  | sum
+  | difference
+  | lower_band(Tenths)
+  | upper_band(Tenths)
+
+// Each pick chooses among the lines that were added earlier.
+data Recipe { kind: Kind, left_pick: u8, right_pick: u8 }
+type Recipes = List<Recipe> where it.size <= 20
+
+data Built { kind: Kind, left: Line, right: Line, line: Line }
+
+fn tenths(count: Int) -> F64 { F64(count) / 10.0 }
+
+fn build(edit plan: Plan, recipes: [Recipe]) -> List<Built> {
+  var lines: List<Line> = [plan.readings()], built = List<Built>()
+  for recipe in recipes {
+    left = lines[Int(recipe.left_pick) % lines.size]
+    right = lines[Int(recipe.right_pick) % lines.size]
+    line = match recipe.kind {
+      :simple(period) => plan.simple(left, period)
+      :weighted(period) => plan.weighted(left, period)
+      :exponential(period) => plan.exponential(left, period)
+      :adaptive(period, fast, more) => plan.adaptive(left, period, fast, fast + more - 1)
+      :deviation(period) => plan.deviation(left, period)
+      :constant(value) => plan.constant(tenths(value))
+      :scaled(factor) => plan.scaled(left, tenths(factor))
+      :sum => plan.sum(left, right)
+      :difference => plan.difference(left, right)
+      :lower_band(width) => plan.bands(left, right, tenths(width)).lower
+      :upper_band(width) => plan.bands(left, right, tenths(width)).upper
+    }
+
+    lines.push(line)
+    built.push(Built { kind: recipe.kind, left, right, line })
+  }
+
+  built
+}
+
+// Returns enough readings to warm up most chains. Many repeat, so that lines go flat and tie.
+fn readings_from(seed: u32) -> List<F64> {
+  var rng = random.new(seed), readings: List<F64> = [0.0]
+  while readings.size < 40 {
+    last = readings[readings.size - 1]
+    readings.push(if rng.below(2) == 0 { last } else { tenths(rng.below(21) - 10) })
+  }
+
+  readings
+}
+
+fn run(plan: Plan, readings: [F64]) -> List<Report> {
+  var network = Network(plan)
+  readings.map(reading => network.feed(reading, :final))
+}
+
+fn history(reports: [Report], line: Line) -> List<F64> {
+  reports.filter_map(report => report.value(line))
+}
+
+fn mean(values: [F64]) -> F64 { values.sum() / F64(values.size) }
+
+fn last_few(values: [F64], count: Int) -> List<F64>? {
+  if values.size < count { none } else { copy values[values.size - count..] }
+}
+
+fn weighted_mean(values: [F64]) -> F64 {
+  var total = 0.0, weights = 0.0
+  for at, value in values {
+    total += F64(at + 1) * value
+    weights += F64(at + 1)
+  }
+
+  total / weights
+}
+
+fn deviation(values: [F64]) -> F64 { mean(values.map(x => (x - mean(values)).powi(2))).sqrt() }
+
+fn exponential(values: [F64], period: Int) -> F64? {
+  if values.size < period { return none }
+  weight = 2.0 / F64(period + 1)
+  var average = mean(values[..period])
+  for value in values[period..] { average = weight * value + (1.0 - weight) * average }
+  average
+}
+
+fn adaptive(values: [F64], period: Int, fast: Int, slow: Int) -> F64? {
+  if values.size <= period { return none }
+  var average = values[period - 1]
+  for at in period..values.size {
+    var noise = 0.0
+    for step in at - period..at { noise += (values[step + 1] - values[step]).abs() }
+    ratio = if noise == 0.0 { 1.0 } else { (values[at] - values[at - period]).abs() / noise }
+    speed = ratio * (2.0 / F64(fast + 1) - 2.0 / F64(slow + 1)) + 2.0 / F64(slow + 1)
+    average += speed * speed * (values[at] - average)
+  }
+
+  average
+}
+
+fn expected(kind: Kind, left: [F64], right: [F64]) -> F64? {
+  match kind {
+    :simple(period) => mean(try last_few(left, period))
+    :weighted(period) => weighted_mean(try last_few(left, period))
+    :exponential(period) => exponential(left, period)
+    :adaptive(period, fast, more) => adaptive(left, period, fast, fast + more - 1)
+    :deviation(period) => deviation(try last_few(left, period))
+    :constant(value) => tenths(value)
+    :scaled(factor) => (try left.last()) * tenths(factor)
+    :sum => (try left.last()) + (try right.last())
+    :difference => (try left.last()) - (try right.last())
+    :lower_band(width) => (try left.last()) - (tenths(width) * (try right.last())).abs()
+    :upper_band(width) => (try left.last()) + (tenths(width) * (try right.last())).abs()
+  }
+}
+
+test "every line follows its formula, from the reading that its warm-up names" (
+  recipes: Recipes,
+  seed: u32,
+) {
+  var plan = Plan()
+  stages = build(edit plan, recipes)
+  reports = run(plan, readings_from(seed))
+  for stage in stages {
+    for at, report in reports {
+      left = history(reports[..at + 1], stage.left)
+      wanted = expected(stage.kind, left, history(reports[..at + 1], stage.right))
+      expect (wanted is not none) == (at + 1 >= plan.warm_up(stage.line))
+      expect (wanted is not none) == (report.value(stage.line) is not none)
+      if wanted is some(model) and report.value(stage.line) is some(value) {
+        expect (value - model).abs() <= 1e-13 * (left.map(x => x.abs()).max() else 0.0)
+      }
+    }
+  }
+}
+
+test "crossings are the changes of sign in the gap between two lines" (
+  recipes: Recipes,
+  seed: u32,
+) {
+  var plan = Plan()
+  stages = build(edit plan, recipes)
+  watches = stages.map(stage => plan.watch(stage.line, stage.right))
+  reports = run(plan, readings_from(seed))
+  for index, stage in stages {
+    var last_gap = 0.0
+    for report in reports {
+      var wanted: Direction? = none
+      if report.value(stage.line) is some(line) and report.value(stage.right) is some(other) {
+        gap = line - other
+        if last_gap < 0.0 < gap { wanted = :up }
+        if last_gap > 0.0 > gap { wanted = :down }
+        if gap != 0.0 { last_gap = gap }
+      }
+
+      expect report.crossing(watches[index]) == wanted
+    }
+  }
+}
+
+type Reading = F64 where -1e100 <= it <= 1e100
+
+test "revisions leave no trace, and the last one shows what the final reading will" (
+  recipes: Recipes,
+  seed: u32,
+  guesses: List<Reading>,
+) {
+  var plan = Plan()
+  stages = build(edit plan, recipes)
+  watches = stages.map(stage => plan.watch(stage.line, stage.right))
+  readings = readings_from(seed)
+  var revised = Network(plan)
+  for at, plain in run(plan, readings) {
+    for guess in guesses.last_items(at % 4) { revised.feed(guess, :provisional) }
+    preview = revised.feed(readings[at], :provisional)
+    settled = revised.feed(readings[at], :final)
+    for stage in stages {
+      expect settled.value(stage.line) == plain.value(stage.line)
+      expect preview.value(stage.line) == plain.value(stage.line)
+    }
+
+    for watch in watches {
+      expect settled.crossing(watch) == plain.crossing(watch)
+      expect preview.pending_crossing(watch) == plain.crossing(watch)
+    }
+  }
+}
+
+test "no reading that's accepted makes a line infinite or NaN" (
+  recipes: Recipes,
+  others: List<Reading>,
+) {
+  var plan = Plan()
+  stages = build(edit plan, recipes)
+
+  // These come as near to overflowing as a plan allows.
+  huge = plan.scaled(plan.readings(), 9.9e39)
+  extremes = [plan.deviation(huge, 5), plan.weighted(huge, 5), plan.adaptive(huge, 5)]
+
+  limits = [1e100, -1e100, 1e100, 1e100, 5e-324, -1e100, 0.0, 1e-160, 3e-162, 0.0, 0.0, 5e-324]
+  reports = run(plan, limits + others.map(x => F64(x)) + limits)
+  for line in stages.map(stage => stage.line) + extremes {
+    expect history(reports, line).all(value => value.is_finite())
+  }
+}
