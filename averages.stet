@@ -13,7 +13,7 @@ import ./smoothers/exponential { Exponential }
 import ./smoothers/simple { Simple }
 import ./smoothers/smoother { Smoother }
 import ./smoothers/weighted { Weighted }
-import ./stages { Formula, Operation, Stage, keep, values_at }
+import ./stages { Formula, Operation, Stage, in_step, keep, values_at }
 
 // An F64 ends near 1e308. This leaves room to scale a reading, square it and add up a window of
 // the squares, so a reading that was accepted can't overflow later.
@@ -39,22 +39,49 @@ BadReading is Shown {
 
 // A plan at work on one series of readings. It remembers only the final ones.
 pub type Network { stages: List<Stage>, watchers: List<Watcher>, pub readonly final_count: Size }
+  claim in_step(@stages, @final_count)
 
 // What a network showed at one reading.
 pub type Report { pub readonly mark: Mark, values: List<F64?>, turns: List<Direction?> }
 
 // One plan can start any number of networks, and its lines work with all of them.
 pub fn Network.new(plan: Plan) -> Network {
+  claim result.final_count == 0
+  claim every line: Line {
+    if plan.has(line) {
+      result.has(line) and result.readings_left(line) == plan.warm_up(line)
+    }
+  }
+
   Network { stages: plan.stages, watchers: plan.watchers, final_count: 0 }
 }
 
 // Works out every line at this reading. Only a final reading changes the network.
 pub fn Network.feed(edit self, reading: F64, mark: Mark) -> ignorable Report fails BadReading {
+  claim fails == not (-1e100 <= reading <= 1e100)
+  claim if fails or mark is :provisional {
+    identical(self, old self)
+  } else {
+    @final_count == old @final_count + 1
+  }
+
+  claim every line: Line {
+    if succeeds and (old self).has(line) {
+      (result.value(line) is not none) == ((old self).readings_left(line) <= 1)
+    }
+  }
+
+  claim every line: Line {
+    if succeeds and mark is :final and (old self).has(line) {
+      @has(line) and @readings_left(line) == max((old self).readings_left(line) - 1, 0)
+    }
+  }
+
   if not is_in_range(reading) { fail BadReading { reading } }
-  values = values_at(@stages, reading)
+  values = values_at(@stages, reading, proof_only(@final_count))
   turns = @watchers.map(watcher => watcher.crossing_at(values))
   if mark is :final {
-    keep(edit @stages, values)
+    keep(edit @stages, values, proof_only(@final_count))
     for edit watcher in @watchers { watcher.keep(values) }
     @final_count += 1
   }
@@ -67,10 +94,12 @@ fn is_in_range(number: F64) -> Bool { number.abs() <= largest_reading }
 // Returns how many more final readings the line needs for its first final value, or 0 once it has
 // had one. At 1, a provisional reading already shows a value.
 pub fn Network.readings_left(self, line: Line) -> Int {
-  require line.index < @stages.size
+  require @has(line)
 
   max(@stages[line.index].warm_up - @final_count, 0)
 }
+
+fn Network.has(self, line: Line) -> Bool { line.index < @stages.size }
 
 // Returns the line's value, or none if it's still warming up.
 pub fn Report.value(self, line: Line) -> F64? {

@@ -18,6 +18,13 @@ pub data Bands { lower: Line, upper: Line }
 
 // Describes a network. A line can only be made from lines that exist, so there are no cycles.
 pub type Plan { stages: List<Stage>, watchers: List<Watcher> = [] }
+  claim @stages.size > 0 and @stages[0].warm_up == 1 and in_step(@stages, 0)
+  // Adding a line changes no other line's warm-up.
+  claim every pub method {
+    every line: Line {
+      if (old self).has(line) { @has(line) and @warm_up(line) == (old self).warm_up(line) }
+    }
+  }
 
 // Why a line wasn't added. The plan is left as it was.
 pub type PlanError = bad_number(F64) | could_overflow | fast_exceeds_slow | warm_up_too_long
@@ -54,6 +61,8 @@ pub fn Plan.warm_up(self, line: Line) -> Int {
 pub fn Plan.simple(edit self, source: Line, period: Period) -> Line fails PlanError {
   require @has(source)
 
+  claim if succeeds { @warm_up(result) == @warm_up(source) + period - 1 }
+
   @smooth(source, :simple(Simple(period)))
 }
 
@@ -62,6 +71,8 @@ pub fn Plan.simple(edit self, source: Line, period: Period) -> Line fails PlanEr
 pub fn Plan.weighted(edit self, source: Line, period: Period) -> Line fails PlanError {
   require @has(source)
 
+  claim if succeeds { @warm_up(result) == @warm_up(source) + period - 1 }
+
   @smooth(source, :weighted(Weighted(period)))
 }
 
@@ -69,6 +80,8 @@ pub fn Plan.weighted(edit self, source: Line, period: Period) -> Line fails Plan
 // 2 / (period + 1) of the way to each new one.
 pub fn Plan.exponential(edit self, source: Line, period: Period) -> Line fails PlanError {
   require @has(source)
+
+  claim if succeeds { @warm_up(result) == @warm_up(source) + period - 1 }
 
   @smooth(source, :exponential(Exponential(period)))
 }
@@ -85,6 +98,8 @@ pub fn Plan.adaptive(
 ) -> Line fails PlanError {
   require @has(source)
 
+  claim if succeeds { @warm_up(result) == @warm_up(source) + period }
+
   // Swapped periods would give an average that chases noise and ignores trends.
   if fast > slow { fail :fast_exceeds_slow }
   @smooth(source, :adaptive(Adaptive(period, fast, slow)))
@@ -94,27 +109,39 @@ pub fn Plan.adaptive(
 pub fn Plan.deviation(edit self, source: Line, period: Period) -> Line fails PlanError {
   require @has(source)
 
+  claim if succeeds { @warm_up(result) == @warm_up(source) + period - 1 }
+
   @smooth(source, :deviation(Deviation(period)))
 }
 
 // Adds a level line, such as a threshold.
 pub fn Plan.constant(edit self, value: F64) -> Line fails PlanError {
+  claim if succeeds { @warm_up(result) == 1 }
+
   if not is_in_range(value) { fail :bad_number(value) }
-  @add(Stage { formula: :constant(value), warm_up: 1, reach: value.abs() })
+  add_stage(edit @stages, Stage { formula: :constant(value), warm_up: 1, reach: value.abs() })
 }
 
 // Adds `source` times `factor`.
 pub fn Plan.scaled(edit self, source: Line, factor: F64) -> Line fails PlanError {
   require @has(source)
 
+  claim if succeeds { @warm_up(result) == @warm_up(source) }
+
   if not is_in_range(factor) { fail :bad_number(factor) }
   reach = factor.abs() * @reach(source)
-  @add(Stage { formula: :scaled(source.index, factor), warm_up: @warm_up(source), reach })
+  add_stage(edit @stages, Stage {
+    formula: :scaled(source.index, factor),
+    warm_up: @warm_up(source),
+    reach,
+  })
 }
 
 // Adds `left` plus `right`.
 pub fn Plan.sum(edit self, left: Line, right: Line) -> Line fails PlanError {
   require @has(left), @has(right)
+
+  claim if succeeds { @warm_up(result) == max(@warm_up(left), @warm_up(right)) }
 
   @combine(left, :plus, right)
 }
@@ -123,6 +150,8 @@ pub fn Plan.sum(edit self, left: Line, right: Line) -> Line fails PlanError {
 pub fn Plan.difference(edit self, left: Line, right: Line) -> Line fails PlanError {
   require @has(left), @has(right)
 
+  claim if succeeds { @warm_up(result) == max(@warm_up(left), @warm_up(right)) }
+
   @combine(left, :minus, right)
 }
 
@@ -130,6 +159,11 @@ pub fn Plan.difference(edit self, left: Line, right: Line) -> Line fails PlanErr
 // are ignored, so the bands never change places.
 pub fn Plan.bands(edit self, middle: Line, spread: Line, width: F64) -> Bands fails PlanError {
   require @has(middle), @has(spread)
+
+  claim if succeeds {
+    @warm_up(result.lower) == max(@warm_up(middle), @warm_up(spread))
+      and @warm_up(result.upper) == @warm_up(result.lower)
+  }
 
   if not is_in_range(width) { fail :bad_number(width) }
 
@@ -161,22 +195,26 @@ fn Plan.smooth(edit self, source: Line, take smoother: Smoother) -> Line fails P
   require @has(source)
 
   warm_up = @warm_up(source).checked_add(smoother.missing()) else fail :warm_up_too_long
-  @add(Stage { formula: :smoothed(source.index, smoother), warm_up, reach: @reach(source) })
+  add_stage(edit @stages, Stage {
+    formula: :smoothed(source.index, smoother),
+    warm_up,
+    reach: @reach(source),
+  })
 }
 
 // Two inputs warm up side by side, so the slower one decides.
 fn Plan.combine(edit self, left: Line, operation: Operation, right: Line) -> Line fails PlanError {
   require @has(left), @has(right)
 
-  @add(Stage {
+  add_stage(edit @stages, Stage {
     formula: :combined(left.index, operation, right.index),
     warm_up: max(@warm_up(left), @warm_up(right)),
     reach: operation.reach(@reach(left), @reach(right)),
   })
 }
 
-fn Plan.add(edit self, take stage: Stage) -> Line fails PlanError {
+fn add_stage(edit stages: List<Stage>, take stage: Stage) -> Line fails PlanError {
   if stage.reach > largest_reach { fail :could_overflow }
-  @stages.push(stage)
-  Line { index: @stages.size - 1 }
+  stages.push(stage)
+  Line { index: stages.size - 1 }
 }

@@ -4,10 +4,11 @@ import math { ExactSum }
 
 // Divides a sum, and then corrects the quotient by what's left over. Without that, three readings
 // of 0.1 would average to 0.10000000000000002.
-pub fn quotient(take sum: ExactSum, divisor: F64) -> F64 {
+pub fn quotient(sum: ExactSum, divisor: F64) -> F64 {
   estimate = sum.value() / divisor
-  sum.add_product(-estimate, divisor)
-  estimate + sum.value() / divisor
+  var rest = copy sum
+  rest.add_product(-estimate, divisor)
+  estimate + rest.value() / divisor
 }
 
 // Moves from `start` toward `target`, by a weight from 0 to 1. It measures from the nearer end, so
