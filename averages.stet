@@ -40,6 +40,7 @@ BadReading is Shown {
 // A plan at work on one series of readings. It remembers only the final ones.
 pub type Network { stages: List<Stage>, watchers: List<Watcher>, pub readonly final_count: Size }
   claim in_step(@stages, @final_count)
+  claim every watcher in @watchers { watcher.line < @stages.size and watcher.other < @stages.size }
 
 // What a network showed at one reading.
 pub type Report { pub readonly mark: Mark, values: List<F64?>, turns: List<Direction?> }
@@ -77,12 +78,17 @@ pub fn Network.feed(edit self, reading: F64, mark: Mark) -> ignorable Report fai
     }
   }
 
+  claim if succeeds and mark is :final {
+    @watchers.size == old @watchers.size
+      and every at, watcher in old @watchers { @watchers[at] == watcher.after(result.values) }
+  }
+
   if not is_in_range(reading) { fail BadReading { reading } }
   values = values_at(@stages, reading, proof_only(@final_count))
   turns = @watchers.map(watcher => watcher.crossing_at(values))
   if mark is :final {
     keep(edit @stages, values, proof_only(@final_count))
-    for edit watcher in @watchers { watcher.keep(values) }
+    for edit watcher in @watchers { watcher = watcher.after(values) }
     @final_count += 1
   }
 
@@ -121,4 +127,28 @@ pub fn Report.pending_crossing(self, watch: Watch) -> Direction? {
   require watch.index < @turns.size
 
   if @mark is :provisional { @turns[watch.index] } else { none }
+}
+
+// The rest of this file is for proofs, and is never compiled.
+
+// Whether the plan has this watch, on these lines.
+internal spec fn Plan.watches(self, watch: Watch, line: Line, other: Line) -> Bool {
+  watch.index < @watchers.size
+    and @watchers[watch.index].line == line.index
+    and @watchers[watch.index].other == other.index
+}
+
+// Which side of the other line the watched one was last seen on.
+internal spec fn Network.side(self, watch: Watch) -> Direction? { @watchers.get(watch.index)?.side }
+
+// Whether the network has this watch, on these lines, and last saw the first on this side.
+internal spec fn Network.is_watching(
+  self,
+  watch: Watch,
+  line: Line,
+  other: Line,
+  side: Direction?,
+) -> Bool {
+  watch.index < @watchers.size
+    and @watchers[watch.index] == Watcher { line: line.index, other: other.index, side }
 }

@@ -14,7 +14,10 @@ pub fn Watcher.crossing_at(self, values: [F64?]) -> Direction? {
   if now == before { none } else { now }
 }
 
-pub fn Watcher.keep(edit self, values: [F64?]) { @side = @side_at(values) else @side }
+// Returns the watcher as it is once these values are final.
+pub fn Watcher.after(self, values: [F64?]) -> Watcher {
+  Watcher { ..self, side: @side_at(values) else @side }
+}
 
 fn Watcher.side_at(self, values: [F64?]) -> Direction? {
   line = try values[@line]

@@ -19,6 +19,14 @@ pub data Bands { lower: Line, upper: Line }
 // Describes a network. A line can only be made from lines that exist, so there are no cycles.
 pub type Plan { stages: List<Stage>, watchers: List<Watcher> = [] }
   claim @stages.size > 0 and @stages[0].warm_up == 1 and in_step(@stages, 0)
+  claim every watcher in @watchers {
+    watcher.line < @stages.size and watcher.other < @stages.size and watcher.side is none
+  }
+  // A watch stays on its lines.
+  claim every pub method {
+    @watchers.size >= old @watchers.size
+      and every at, watcher in old @watchers { @watchers[at] == watcher }
+  }
   // Adding a line changes no other line's warm-up.
   claim every pub method {
     every line: Line {
@@ -177,6 +185,8 @@ pub fn Plan.bands(edit self, middle: Line, spread: Line, width: F64) -> Bands fa
 // it. A line that only touches the other and turns back hasn't crossed it.
 pub fn Plan.watch(edit self, line: Line, other: Line) -> Watch {
   require @has(line), @has(other)
+
+  claim @watches(result, line, other)
 
   @watchers.push(Watcher { line: line.index, other: other.index })
   Watch { index: @watchers.size - 1 }

@@ -1,6 +1,6 @@
 // Laws about whole runs of readings. This file is only here for its proofs, and uses only the calls
 // that a user has.
-import ./averages { Line, Mark, Network, Plan }
+import ./averages { Direction, Line, Mark, Network, Plan, Watch }
 
 pub data Input { reading: F64, mark: Mark }
 
@@ -17,6 +17,92 @@ pub fn values_start_at_warm_up(plan: Plan, line: Line, inputs: [Input]) -> Bool 
     report = network.feed(input.reading, input.mark) catch _ { continue }
     if (report.value(line) is not none) != (final_count + 1 >= warm_up) { return false }
     if input.mark is :final { final_count += 1 }
+  }
+
+  true
+}
+
+// Any number of provisional readings followed by a final one leaves exactly the state, and gives
+// exactly the report, that the final one alone would.
+pub fn revisions_leave_no_trace(network: Network, guesses: [F64], reading: F64) -> ProofOnly<Bool> {
+  claim if succeeds { result }
+
+  var revised = copy network, plain = copy network
+  for guess in guesses {
+    invariant identical(revised, network)
+
+    _ = revised.feed(guess, :provisional) catch _ { continue }
+  }
+
+  revised_report = revised.feed(reading, :final)
+  plain_report = plain.feed(reading, :final)
+  proof_only(identical(revised, plain) and identical(revised_report, plain_report))
+}
+
+// A provisional reading shows the values that it would if it were final, and has that reading's
+// crossings as pending.
+pub fn previews_come_true(
+  take network: Network,
+  reading: F64,
+  line: Line,
+  watch: Watch,
+) -> ProofOnly<Bool> {
+  claim if succeeds { result }
+
+  preview = network.feed(reading, :provisional)
+  settled = network.feed(reading, :final)
+  previewed = (preview.value(line), preview.pending_crossing(watch))
+  actual = (settled.value(line), settled.crossing(watch))
+  proof_only(identical(previewed, actual))
+}
+
+// Returns the crossings that are reported in any run, from any state. No two in a row go the same
+// way.
+pub fn crossings_alternate(
+  take network: Network,
+  watch: Watch,
+  inputs: [Input],
+) -> List<Direction> {
+  claim every at in 1..result.size { result[at] != result[at - 1] }
+
+  var reported = List<Direction>()
+  for input in inputs {
+    invariant every at in 1..reported.size { reported[at] != reported[at - 1] }
+    invariant if reported.last() is some(last) { network.side(watch) == last }
+
+    report = network.feed(input.reading, input.mark) catch _ { continue }
+    if report.crossing(watch) is some(direction) { reported.push(direction) }
+  }
+
+  reported
+}
+
+// No crossing is made up or missed. One is reported exactly when a final reading shows the two
+// lines in the opposite order from the last final reading at which they differed.
+pub fn crossings_match_values(
+  plan: Plan,
+  watch: Watch,
+  line: Line,
+  other: Line,
+  inputs: [Input],
+) -> Bool {
+  proved require plan.watches(watch, line, other)
+
+  claim result
+
+  var network = Network(plan), side: Direction? = none
+  for input in inputs {
+    invariant network.is_watching(watch, line, other, side)
+
+    report = network.feed(input.reading, input.mark) catch _ { continue }
+    var wanted: Direction? = none
+    if input.mark is :final and report.value(line) is some(a) and report.value(other) is some(b) {
+      if side == :down and a > b { wanted = :up }
+      if side == :up and a < b { wanted = :down }
+      if a > b { side = :up } else if a < b { side = :down }
+    }
+
+    if report.crossing(watch) != wanted { return false }
   }
 
   true
