@@ -4,6 +4,8 @@
 
 pub module
 
+must only panic explicitly
+
 part plan
 
 import ./crossings { Watcher }
@@ -40,7 +42,7 @@ BadReading is Shown {
 // A plan at work on one series of readings. It remembers only the final ones.
 pub type Network { stages: List<Stage>, watchers: List<Watcher>, pub readonly final_count: Size }
   claim in_step(@stages, @final_count)
-  claim every watcher in @watchers { watcher.line < @stages.size and watcher.other < @stages.size }
+  claim every watcher in @watchers { watcher.is_within(@stages.size) }
 
 // What a network showed at one reading.
 pub type Report { pub readonly mark: Mark, values: List<F64?>, turns: List<Direction?> }
@@ -76,6 +78,15 @@ pub fn Network.feed(edit self, reading: F64, mark: Mark) -> ignorable Report fai
     if succeeds and mark is :final and (old self).has(line) {
       @has(line) and @readings_left(line) == max((old self).readings_left(line) - 1, 0)
     }
+  }
+
+  claim if succeeds {
+    result.mark == mark
+      and result.values.size == old @stages.size
+      and result.turns.size == old @watchers.size
+      and every at, watcher in old @watchers {
+        result.turns[at] == watcher.crossing_at(result.values)
+      }
   }
 
   claim if succeeds and mark is :final {
@@ -150,5 +161,7 @@ internal spec fn Network.is_watching(
   side: Direction?,
 ) -> Bool {
   watch.index < @watchers.size
-    and @watchers[watch.index] == Watcher { line: line.index, other: other.index, side }
+    and @watchers[watch.index].line == line.index
+    and @watchers[watch.index].other == other.index
+    and @watchers[watch.index].side == side
 }

@@ -19,9 +19,7 @@ pub data Bands { lower: Line, upper: Line }
 // Describes a network. A line can only be made from lines that exist, so there are no cycles.
 pub type Plan { stages: List<Stage>, watchers: List<Watcher> = [] }
   claim @stages.size > 0 and @stages[0].warm_up == 1 and in_step(@stages, 0)
-  claim every watcher in @watchers {
-    watcher.line < @stages.size and watcher.other < @stages.size and watcher.side is none
-  }
+  claim every watcher in @watchers { watcher.is_within(@stages.size) and watcher.side is none }
   // A watch stays on its lines.
   claim every pub method {
     @watchers.size >= old @watchers.size
@@ -56,7 +54,11 @@ pub fn Plan.new() -> Plan {
 }
 
 // Returns the line of the readings themselves.
-pub fn Plan.readings(self) -> Line { Line { index: 0 } }
+pub fn Plan.readings(self) -> Line {
+  claim @warm_up(result) == 1
+
+  Line { index: 0 }
+}
 
 // Returns the number of the reading at which the line first has a value, counting from 1.
 pub fn Plan.warm_up(self, line: Line) -> Int {

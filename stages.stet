@@ -61,6 +61,12 @@ pub fn values_at(stages: [Stage], reading: F64, final_count: ProofOnly<Size>) ->
 }
 
 fn Formula.value(self, reading: F64, earlier: [F64?]) -> F64? {
+  proved require match self {
+    :readings | :constant(_) => true
+    :smoothed(source, _) | :scaled(source, _) => source < earlier.size
+    :combined(left, _, right) => left < earlier.size and right < earlier.size
+  }
+
   match self {
     :readings => reading
     :constant(value) => value
