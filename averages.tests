@@ -76,6 +76,14 @@ test "an adaptive average needs one reading more than its period, and its speeds
   expect plan.warm_up(adaptive) == 11
 }
 
+test "an adaptive average's speeds default to Kaufman's" {
+  var plan = Plan()
+  usual = plan.adaptive(plan.readings(), 2)
+  explicit = plan.adaptive(plan.readings(), 2, fast: 2, slow: 30)
+  readings = [1.0, 5.0, 4.0, 9.0, 2.0]
+  expect shown(plan, usual, readings) == shown(plan, explicit, readings)
+}
+
 test "a sum or a difference waits for the slower of its inputs" {
   var plan = Plan()
   fast = plan.simple(plan.readings(), 2)

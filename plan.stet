@@ -20,6 +20,9 @@ pub data Bands { lower: Line, upper: Line }
 pub type Plan { stages: List<Stage>, watchers: List<Watcher> = [] }
   claim @stages.size > 0 and @stages[0].warm_up == 1 and in_step(@stages, 0)
   claim every watcher in @watchers { watcher.is_within(@stages.size) and watcher.side is none }
+  claim every pub method {
+    if fails { identical(self, old self) }
+  }
   // A watch stays on its lines.
   claim every pub method {
     @watchers.size >= old @watchers.size
