@@ -12,3 +12,9 @@
 4. A provisional reading shows the values that it would show if it were final.
 5. A reading that's refused changes nothing, and one that's accepted never makes a line infinite or NaN.
 6. Each average is what its formula says, however long it has run. A steady figure averages to exactly itself, and a spike that has left a window leaves nothing behind.
+
+## Other rules
+- An adaptive average starts from the source's value just before its own first one.
+- If an adaptive average's source stood still for the whole period, it moves at its fast speed.
+- A network keeps the plan as it was when the network started. Lines that are added later are only in later networks.
+- Only the newest reading can be revised, and only until it's final.
