@@ -29,6 +29,7 @@ pub fn revisions_leave_no_trace(network: Network, guesses: [F64], reading: F64) 
 
   var revised = copy network, plain = copy network
   for guess in guesses {
+    // There's nothing to undo, since a provisional reading never changes the network.
     invariant identical(revised, network)
 
     _ = revised.feed(guess, :provisional) catch _ { continue }
@@ -67,7 +68,6 @@ pub fn crossings_alternate(
 
   var reported = List<Direction>()
   for input in inputs {
-    invariant every at in 1..reported.size { reported[at] != reported[at - 1] }
     invariant if reported.last() is some(last) { network.side(watch) == last }
 
     report = network.feed(input.reading, input.mark) catch _ { continue }

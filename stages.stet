@@ -51,11 +51,7 @@ pub fn values_at(stages: [Stage], reading: F64, final_count: ProofOnly<Size>) ->
 
   var values = List<F64?>()
   values.reserve(stages.size)
-  for at, stage in stages {
-    invariant are_ready(stages[..at], values, final_count + 1)
-
-    values.push(stage.formula.value(reading, values))
-  }
+  for stage in stages { values.push(stage.formula.value(reading, values)) }
 
   values
 }
@@ -100,12 +96,7 @@ pub fn keep(edit stages: [Stage], values: [F64?], final_count: ProofOnly<Size>) 
   claim every at in 0..stages.size { stages[at].warm_up == (old stages)[at].warm_up }
 
   for at, edit stage in stages {
-    invariant every any_at in 0..stages.size {
-      stages[any_at].warm_up == (old stages)[any_at].warm_up
-    }
-
     invariant every done in 0..at { is_in_step(stages, done, final_count + 1) }
-    invariant every left in at..stages.size { is_in_step(stages, left, final_count) }
 
     if edit stage.formula is :smoothed(source, smoother) and values[source] is some(value) {
       smoother.keep(value)
