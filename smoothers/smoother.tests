@@ -86,6 +86,15 @@ test "a deviation is right even where no F64 holds the mean" {
   expect run(:deviation(Deviation(2)), [1.0, 1.0 + F64.epsilon()]) == [none, F64.epsilon() / 2.0]
 }
 
+test "a deviation is right where the squares are too small for an F64" {
+  expect run(:deviation(Deviation(2)), [0.0, 2e-200]) == [none, 1e-200]
+  expect run(:deviation(Deviation(2)), [-5e-324, 5e-324]) == [none, 5e-324]
+
+  // The first of these once gave NaN, and the second 2e-162.
+  value = each(5.695360174367407e-149, 8.439717098413978e-149)
+  expect run(:deviation(Deviation(3)), [value, value, value]) == [none, none, 0.0]
+}
+
 test "a steady figure has no deviation, whatever came before" (
   before: List<Value>,
   period: Period,

@@ -4,7 +4,7 @@ import random
 import ./exact { exact, is_within }
 import ./series { Run, Shape, largest_size, least_size, run, series }
 
-type Kind = simple | weighted
+type Kind = simple | weighted | deviation
 
 // Compares a line with a formula of its last `period` values. Each comparison goes through a whole
 // window, so long periods are sampled.
@@ -25,6 +25,10 @@ fn check(kind: Kind, period: Int, values: [F64]) {
     :weighted => {
       average = run(values, (edit plan, source) => plan.weighted(source, period))
       check_windows(average, period, 1, exact.weighted_mean)
+    }
+    :deviation => {
+      spread = run(values, (edit plan, source) => plan.deviation(source, period))
+      check_windows(spread, period, 2, exact.deviation)
     }
   }
 }
@@ -60,5 +64,14 @@ test "each average is right at a generated period and size" (
   size = random.new(seed).between(least_size, largest_size)
   for kind in Kind.all {
     check(kind, period, series(shape, size, 3 * period + 20, Int(seed)))
+  }
+}
+
+test "a steady figure of any size has no deviation, whatever came before" {
+  period = each(1, 3, 7)
+  for size in least_size..=largest_size {
+    values = series(:any_size, largest_size, 3, size) + series(:steady, size, period, size)
+    spread = run(values, (edit plan, source) => plan.deviation(source, period))
+    expect spread.shown[values.size - 1] == 0.0
   }
 }

@@ -29,6 +29,12 @@ pub fn weighted_mean(values: [Integer]) -> Integer {
   divide(total(terms), Integer.from_int(weights.sum()))
 }
 
+pub fn deviation(values: [Integer]) -> Integer {
+  center = mean(values)
+  variance = mean(values.map(value => value.sub(center).pow(2)))
+  variance.magnitude.sqrt().to_integer()
+}
+
 // Whether `shown` is less than this many F64s away from `wanted`. So within 1, it has to be
 // `wanted` itself if that's an F64, and otherwise one of the two on either side.
 pub fn is_within(shown: F64, places: Int, wanted: Integer) -> Bool {
