@@ -2,6 +2,7 @@
 // slows down when it wanders.
 import math { ExactSum }
 import ./exponential { newest_weight }
+import ./level { Level }
 import ./rounding { blend }
 import ./window { Window }
 
@@ -10,7 +11,7 @@ pub type Adaptive {
   slow_weight: F64,
   earlier: Window,
   path: ExactSum,  // The total length of the steps between the values in `earlier`.
-  previous: F64?,
+  previous: Level?,
 }
 
 // It looks at `period` steps, and so at one value more than that.
@@ -28,7 +29,9 @@ pub fn Adaptive.new(period: Int, fast: Int, slow: Int) -> Adaptive {
 
 pub fn Adaptive.missing(self) -> Int { @earlier.missing() }
 
-pub fn Adaptive.value_with(self, newest: F64) -> F64? {
+pub fn Adaptive.value_with(self, newest: F64) -> F64? { @level_with(newest)?.value() }
+
+fn Adaptive.level_with(self, newest: F64) -> Level? {
   if @missing() > 0 { return none }
   first = @earlier.first() else panic("a period is at least 1, so a full window isn't empty")
   last = @earlier.last() else panic("a window with a first value has a last")
@@ -39,11 +42,11 @@ pub fn Adaptive.value_with(self, newest: F64) -> F64? {
   length = path.value()
   efficiency = if length == 0.0 { 1.0 } else { min(distance(first, newest) / length, 1.0) }
   speed = blend(@slow_weight, @fast_weight, efficiency)
-  blend(@previous else last, newest, speed * speed)
+  (@previous else Level(last)).toward(newest, speed * speed)
 }
 
 pub fn Adaptive.keep(edit self, newest: F64) {
-  @previous = @value_with(newest)
+  @previous = @level_with(newest)
   if @earlier.last() is some(last) { @path.add(distance(last, newest)) }
   if @earlier.push(newest) is some(leaving) and @earlier.first() is some(first) {
     @path.add(-distance(leaving, first))

@@ -1,11 +1,11 @@
 // Starts at the mean of the first `period` values, and then moves 2 / (period + 1) of the way to
 // each new one.
 import math { ExactSum }
-import ./rounding { blend, quotient }
+import ./level { Level }
 
 pub type Exponential { period: Int, phase: Phase }
 
-type Phase = starting(missing: Count, sum: ExactSum) | running(previous: F64)
+type Phase = starting(missing: Count, sum: ExactSum) | running(previous: Level)
 type Count = Int where it >= 0
 
 pub fn Exponential.new(period: Int) -> Exponential {
@@ -24,21 +24,23 @@ pub fn Exponential.missing(self) -> Int {
   }
 }
 
-pub fn Exponential.value_with(self, newest: F64) -> F64? {
+pub fn Exponential.value_with(self, newest: F64) -> F64? { @level_with(newest)?.value() }
+
+fn Exponential.level_with(self, newest: F64) -> Level? {
   match @phase {
     :starting(0, earlier) => {
       var sum = copy earlier
       sum.add(newest)
-      quotient(sum, F64(@period))
+      Level.mean(sum, F64(@period))
     }
     :starting(_, _) => none
-    :running(previous) => blend(previous, newest, newest_weight(@period))
+    :running(previous) => previous.toward(newest, newest_weight(@period))
   }
 }
 
 pub fn Exponential.keep(edit self, newest: F64) {
-  if @value_with(newest) is some(value) {
-    @phase = :running(value)
+  if @level_with(newest) is some(level) {
+    @phase = :running(level)
   } else if edit @phase is :starting(missing, sum) {
     missing -= 1
     sum.add(newest)

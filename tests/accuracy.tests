@@ -1,10 +1,10 @@
 // Compares each average with its exact value, at every size and over long periods.
 import big { Integer }
 import random
-import ./exact { exact, is_within }
+import ./exact { Running, exact, is_within }
 import ./series { Run, Shape, largest_size, least_size, run, series }
 
-type Kind = simple | weighted | deviation
+type Kind = simple | weighted | exponential | adaptive | deviation
 
 // Compares a line with a formula of its last `period` values. Each comparison goes through a whole
 // window, so long periods are sampled.
@@ -14,6 +14,18 @@ fn check_windows(run: Run, period: Int, places: Int, formula: fn([Integer]) -> I
     wanted = formula(given[end - period..end])
     expect run.shown[end - 1] is some(shown) and is_within(shown, places, wanted)
   }
+}
+
+// Compares a line with the values that it should have had since its warm-up.
+fn check_running(run: Run, wanted: [Running]) {
+  shown = run.shown.filter_map(value => value)
+  expect shown.size == wanted.size
+  for at, average in wanted { expect is_within(shown[at], 1, average.value, average.slack) }
+}
+
+fn check_adaptive(period: Int, fast: Int, slow: Int, values: [F64]) {
+  average = run(values, (edit plan, source) => plan.adaptive(source, period, fast, slow))
+  check_running(average, exact.adaptive(average.given.map(exact), period, fast, slow))
 }
 
 fn check(kind: Kind, period: Int, values: [F64]) {
@@ -26,6 +38,11 @@ fn check(kind: Kind, period: Int, values: [F64]) {
       average = run(values, (edit plan, source) => plan.weighted(source, period))
       check_windows(average, period, 1, exact.weighted_mean)
     }
+    :exponential => {
+      average = run(values, (edit plan, source) => plan.exponential(source, period))
+      check_running(average, exact.exponential(average.given.map(exact), period))
+    }
+    :adaptive => check_adaptive(period, 2, 30, values)
     :deviation => {
       spread = run(values, (edit plan, source) => plan.deviation(source, period))
       check_windows(spread, period, 2, exact.deviation)
@@ -51,6 +68,24 @@ test "each average is right over a long period" {
       check(kind, period, series(shape, size, 3 * period, period + size))
     }
   }
+}
+
+test "an adaptive average is right at any speeds" {
+  (fast, slow) = each((1, 1), (1, 2), (1, Int.max_value()), (5, 200), (200, 200), (1_000, 1 << 40))
+  for shape in Shape.all {
+    for size in [-1060, -500, 0, largest_size] {
+      check_adaptive(4, fast, slow, series(shape, size, 200, fast + size))
+    }
+  }
+}
+
+test "an exponential or adaptive average gets all the way to a figure that has stopped moving" {
+  (start, level) = each((1.0, 2.0), (1.0, 1.0 + F64.epsilon()), (1e-320, 0.0), (-1e-300, 1e-310))
+  values = List.filled(200, start) + List.filled(20_000, level)
+  exponential = run(values, (edit plan, source) => plan.exponential(source, 200))
+  adaptive = run(values, (edit plan, source) => plan.adaptive(source, 10, 30, 30))
+  expect exponential.shown[values.size - 1] == level
+  expect adaptive.shown[values.size - 1] == level
 }
 
 type Period = Int where 1 <= it <= 100
