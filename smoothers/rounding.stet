@@ -3,11 +3,13 @@
 import math { ExactSum }
 
 // Divides a sum, and then corrects the quotient by what's left over. Without that, three readings
-// of 0.1 would average to 0.10000000000000002.
-pub fn quotient(sum: ExactSum, divisor: F64) -> F64 {
+// of 0.1 would average to 0.10000000000000002. If the divisor was rounded, `divisor_rest` is what
+// it lost.
+pub fn quotient(sum: ExactSum, divisor: F64, divisor_rest: F64 = 0.0) -> F64 {
   estimate = sum.value() / divisor
   var rest = copy sum
   rest.add_product(-estimate, divisor)
+  if divisor_rest != 0.0 { rest.add_product(-estimate, divisor_rest) }
   estimate + rest.value() / divisor
 }
 

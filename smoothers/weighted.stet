@@ -25,7 +25,11 @@ pub fn Weighted.value_with(self, newest: F64) -> F64? {
   period = F64(@period)
   var sum = copy @weighted_sum
   sum.add_product(period, newest)
-  quotient(sum, period * (period + 1.0) / 2.0)
+
+  // Past a period of 2^27, it takes two F64s to hold the total weight.
+  mean_weight = (period + 1.0) / 2.0
+  total_weight = period * mean_weight
+  quotient(sum, total_weight, period.mul_add(mean_weight, -total_weight))
 }
 
 pub fn Weighted.keep(edit self, newest: F64) {
