@@ -15,7 +15,12 @@ pub fn Exponential.new(period: Int) -> Exponential {
 }
 
 // Returns the weight that an exponential average with this period gives to the newest value.
-pub fn newest_weight(period: Int) -> F64 { 2.0 / (F64(period) + 1.0) }
+pub fn newest_weight(period: Int) -> F64 {
+  claim if period >= 1 { 0.0 < result <= 1.0 }
+  claim if period >= 1 { (result * (F64(period) + 1.0) - 2.0).abs() <= 1e-15 }
+
+  2.0 / (F64(period) + 1.0)
+}
 
 pub fn Exponential.missing(self) -> Int {
   match @phase {

@@ -19,8 +19,17 @@ pub fn Window.last(self) -> F64? { @values.last() }
 pub fn Window.push(edit self, newest: F64) -> F64? {
   claim @missing() == max((old self).missing() - 1, 0)
 
+  // Values leave in the order that they came, and only from a full window.
+  claim (result is not none) == ((old self).missing() == 0)
+  claim identical(
+    (old self).items() + [newest],
+    if result is some(leaving) { [leaving] + @items() } else { @items() },
+  )
+
   if @capacity == 0 { return newest }
   leaving = if @missing() == 0 { @values.pop_front() } else { none }
   @values.push_back(newest)
   leaving
 }
+
+spec fn Window.items(self) -> [F64] { range_list(0, @values.size).map(at => @values[at]) }
