@@ -15,7 +15,7 @@ import ./smoothers/exponential { Exponential }
 import ./smoothers/simple { Simple }
 import ./smoothers/smoother { Smoother }
 import ./smoothers/weighted { Weighted }
-import ./stages { Formula, Operation, Stage, in_step, keep, values_at }
+import ./stages { Formula, Operation, Stage, in_step, keep, reaches_hold, values_at }
 
 // An F64 ends near 1e308. This leaves room to scale a reading, square it and add up a window of
 // the squares, so a reading that was accepted can't overflow later.
@@ -42,10 +42,15 @@ BadReading is Shown {
 // A plan at work on one series of readings. It remembers only the final ones.
 pub type Network { stages: List<Stage>, watchers: List<Watcher>, pub readonly final_count: Size }
   claim in_step(@stages, @final_count)
+  claim reaches_hold(@stages)
   claim every watcher in @watchers { watcher.is_within(@stages.size) }
 
 // What a network showed at one reading.
 pub type Report { pub readonly mark: Mark, values: List<F64?>, turns: List<Direction?> }
+  // No line is ever infinite or NaN.
+  claim every shown in @values {
+    if shown is some(value) { -1e140 <= value <= 1e140 }
+  }
 
 // One plan can start any number of networks, and its lines work with all of them.
 pub fn Network.new(plan: Plan) -> Network {
@@ -121,6 +126,8 @@ fn Network.has(self, line: Line) -> Bool { line.index < @stages.size }
 // Returns the line's value, or none if it's still warming up.
 pub fn Report.value(self, line: Line) -> F64? {
   require line.index < @values.size
+
+  claim if result is some(value) { -1e140 <= value <= 1e140 }
 
   @values[line.index]
 }

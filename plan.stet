@@ -19,6 +19,7 @@ pub data Bands { lower: Line, upper: Line }
 // Describes a network. A line can only be made from lines that exist, so there are no cycles.
 pub type Plan { stages: List<Stage>, watchers: List<Watcher> = [] }
   claim @stages.size > 0 and @stages[0].warm_up == 1 and in_step(@stages, 0)
+  claim reaches_hold(@stages)
   claim every watcher in @watchers { watcher.is_within(@stages.size) and watcher.side is none }
   claim every pub method {
     if fails { identical(self, old self) }
@@ -220,6 +221,7 @@ fn Plan.smooth(edit self, source: Line, take smoother: Smoother) -> Line fails P
 // Two inputs warm up side by side, so the slower one decides.
 fn Plan.combine(edit self, left: Line, operation: Operation, right: Line) -> Line fails PlanError {
   require @has(left), @has(right)
+  proved require operation.is_in_range()
 
   add_stage(edit @stages, Stage {
     formula: :combined(left.index, operation, right.index),

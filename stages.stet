@@ -12,8 +12,7 @@ pub type Formula =
 // `offset` adds a multiple of the right side's size, whatever its sign.
 pub type Operation = plus | minus | offset(F64)
 
-// Whatever the readings are, the stage's value is no further from 0 than `reach`, give or take
-// some rounding.
+// Whatever the readings are, the stage's value is no further from 0 than `reach`.
 pub data Stage { formula: Formula, warm_up: Int, reach: F64 }
 
 // Whether the stages agree with their warm-ups, after this many final readings.
@@ -43,33 +42,78 @@ pub spec fn are_ready(stages: [Stage], values: [F64?], reading_number: Int) -> B
   }
 }
 
+// Whether each stage's reach is within the limit, and covers all that its inputs can give it.
+pub spec fn reaches_hold(stages: [Stage]) -> Bool {
+  every at in 0..stages.size { reach_holds(stages, at) }
+}
+
+spec fn reach_holds(stages: [Stage], at: Int) -> Bool {
+  reach = stages[at].reach
+  0.0 <= reach <= 1e140 and match stages[at].formula {
+    :readings => reach >= 1e100
+    :constant(value) => reach >= value.abs()
+    :smoothed(source, _) => source < at and reach >= stages[source].reach
+    :scaled(source, factor) =>
+      source < at and factor.abs() <= 1e100 and reach >= factor.abs() * stages[source].reach
+    :combined(left, operation, right) => left < at
+      and right < at
+      and operation.is_in_range()
+      and reach >= operation.reach(stages[left].reach, stages[right].reach)
+  }
+}
+
+pub spec fn Operation.is_in_range(self) -> Bool {
+  if self is :offset(factor) { factor.abs() <= 1e100 }
+}
+
+// Whether each value is a number that's within its stage's reach.
+pub spec fn are_in_reach(stages: [Stage], values: [F64?]) -> Bool {
+  values.size <= stages.size and every at in 0..values.size {
+    if values[at] is some(value) { value.abs() <= stages[at].reach }
+  }
+}
+
 // Returns each stage's value at this reading, or none where it's still warming up.
 pub fn values_at(stages: [Stage], reading: F64, final_count: ProofOnly<Size>) -> List<F64?> {
-  proved require in_step(stages, final_count)
+  proved require in_step(stages, final_count), reaches_hold(stages), reading.abs() <= 1e100
 
   claim are_ready(stages, result, final_count + 1)
+  claim are_in_reach(stages, result)
 
   var values = List<F64?>()
   values.reserve(stages.size)
-  for stage in stages { values.push(stage.formula.value(reading, values)) }
+  for at, stage in stages {
+    invariant values.size == at and are_in_reach(stages, values)
+
+    proof arithmetic_in_reach(stages, values)
+
+    values.push(stage.value(reading, values))
+  }
 
   values
 }
 
-fn Formula.value(self, reading: F64, earlier: [F64?]) -> F64? {
-  proved require match self {
+fn Stage.value(self, reading: F64, earlier: [F64?]) -> F64? {
+  proved require match @formula {
     :readings | :constant(_) => true
     :smoothed(source, _) | :scaled(source, _) => source < earlier.size
     :combined(left, _, right) => left < earlier.size and right < earlier.size
   }
 
-  match self {
+  match @formula {
     :readings => reading
     :constant(value) => value
-    :smoothed(source, smoother) => smoother.value_with(try earlier[source])
+    :smoothed(source, smoother) => confine(try smoother.value_with(try earlier[source]), @reach)
     :scaled(source, factor) => factor * (try earlier[source])
     :combined(left, operation, right) => operation.apply(try earlier[left], try earlier[right])
   }
+}
+
+// On paper a smoother stays within its source's reach, but a deviation can round to just past it.
+// The prover can't see into an ExactSum, so that the value is finite is checked here.
+fn confine(value: F64, reach: F64) -> F64 {
+  if not value.is_finite() { panic("a smoother of finite values gives a finite one") }
+  value.clamp(-reach, reach)
 }
 
 fn Operation.apply(self, left: F64, right: F64) -> F64 {
@@ -82,10 +126,13 @@ fn Operation.apply(self, left: F64, right: F64) -> F64 {
 
 // Returns how far from 0 the result can get, given how far each side can.
 pub fn Operation.reach(self, left: F64, right: F64) -> F64 {
-  match self {
-    :plus | :minus => left + right
-    :offset(factor) => left + factor.abs() * right
+  term = match self {
+    :plus | :minus => right
+    :offset(factor) => factor.abs() * right
   }
+
+  // The two are equal, but the prover doesn't know that a sum rounds alike on both sides of 0.
+  max(left + term, -(-left + -term))
 }
 
 // Has the stages remember a final reading, given the values that `values_at` returned for it.
@@ -93,6 +140,7 @@ pub fn keep(edit stages: [Stage], values: [F64?], final_count: ProofOnly<Size>) 
   proved require in_step(stages, final_count), are_ready(stages, values, final_count + 1)
 
   claim in_step(stages, final_count + 1)
+  claim if reaches_hold(old stages) { reaches_hold(stages) }
   claim every at in 0..stages.size { stages[at].warm_up == (old stages)[at].warm_up }
 
   for at, edit stage in stages {
@@ -102,4 +150,76 @@ pub fn keep(edit stages: [Stage], values: [F64?], final_count: ProofOnly<Size>) 
       smoother.keep(value)
     }
   }
+}
+
+// The next stage's arithmetic keeps it within its reach, if the earlier stages are within theirs.
+proof fn arithmetic_in_reach(stages: [Stage], values: [F64?]) {
+  require reaches_hold(stages), are_in_reach(stages, values), values.size < stages.size
+
+  spec stage = stages[values.size]
+  claim if stage.formula is :scaled(source, factor) and values[source] is some(value) {
+    (factor * value).abs() <= stage.reach
+  }
+
+  claim if stage.formula is :combined(left, operation, right)
+      and values[left] is some(a)
+      and values[right] is some(b) {
+    operation.apply(a, b).abs() <= stage.reach
+  }
+
+  prove reach_holds(stages, values.size)
+  if stage.formula is :scaled(source, factor) and values[source] is some(value) {
+    product_in_reach(factor, value, stages[source].reach)
+  }
+
+  if stage.formula is :combined(left, operation, right)
+      and values[left] is some(a)
+      and values[right] is some(b) {
+    operation_in_reach(operation, a, b, stages[left].reach, stages[right].reach)
+  }
+}
+
+proof fn operation_in_reach(operation: Operation, a: F64, b: F64, left: F64, right: F64) {
+  require operation.is_in_range(), a.abs() <= left <= 1e140, b.abs() <= right <= 1e140
+
+  claim operation.apply(a, b).abs() <= operation.reach(left, right)
+
+  match operation {
+    :plus => sum_in_reach(a, b, left, right)
+    :minus => {
+      prove a - b == a + -b
+      sum_in_reach(a, -b, left, right)
+    }
+    :offset(factor) => {
+      product_in_reach(factor, b.abs(), right)
+      sum_in_reach(a, factor * b.abs(), left, factor.abs() * right)
+    }
+  }
+}
+
+// These two hold with no tolerance, because rounding never changes the order of two results.
+proof fn product_in_reach(factor: F64, value: F64, reach: F64) {
+  require factor.abs() <= 1e100, value.abs() <= reach <= 1e140
+
+  claim (factor * value).abs() <= factor.abs() * reach <= 1e241
+
+  prove factor.abs() * reach <= 1e100 * reach
+  prove 1e100 * reach <= 1e100 * 1e140
+  prove factor * -reach == -(factor * reach)
+  prove -factor * reach == -(factor * reach)
+
+  if factor >= 0.0 {
+    prove factor * -reach <= factor * value <= factor * reach
+  } else {
+    prove factor * reach <= factor * value <= factor * -reach
+  }
+}
+
+proof fn sum_in_reach(a: F64, b: F64, left: F64, right: F64) {
+  require a.abs() <= left <= 1e241, b.abs() <= right <= 1e241
+
+  claim -left + -right <= a + b <= left + right
+
+  prove -left + b <= a + b <= left + b
+  prove -left + -right <= -left + b and left + b <= left + right
 }

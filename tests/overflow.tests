@@ -112,3 +112,17 @@ test "no line that a plan accepts is ever NaN or beyond 1e140" {
 
   expect lines.all(line => network.readings_left(line) == 0)
 }
+
+test "rounding can't take a deviation past its source's reach" {
+  for tenths in 1..=500 {
+    var plan = Plan()
+    source = plan.scaled(plan.readings(), F64(tenths) / 10.0)
+    spread = plan.deviation(source, 6)
+    var network = Network(plan)
+    for reading in [1e100, -1e100, 1e100, -1e100, 1e100] { network.feed(reading, :final) }
+    report = network.feed(-1e100, :final)
+    expect report.value(spread) is some(value)
+      and report.value(source) is some(low)
+      and value <= -low
+  }
+}
