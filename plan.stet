@@ -19,7 +19,7 @@ pub data Bands { lower: Line, upper: Line }
 // Describes a network. A line can only be made from lines that exist, so there are no cycles.
 pub type Plan { stages: List<Stage>, watchers: List<Watcher> = [] }
   claim @stages.size > 0 and @stages[0].warm_up == 1 and in_step(@stages, 0)
-  claim reaches_hold(@stages)
+  claim reaches_hold(@stages) and @stages[0].reach == 1e100
   claim every watcher in @watchers { watcher.is_within(@stages.size) and watcher.side is none }
   claim every pub method {
     if fails { identical(self, old self) }
@@ -29,10 +29,14 @@ pub type Plan { stages: List<Stage>, watchers: List<Watcher> = [] }
     @watchers.size >= old @watchers.size
       and every at, watcher in old @watchers { @watchers[at] == watcher }
   }
-  // Adding a line changes no other line's warm-up.
+  // Adding a line changes no other line's warm-up or reach.
   claim every pub method {
     every line: Line {
-      if (old self).has(line) { @has(line) and @warm_up(line) == (old self).warm_up(line) }
+      if (old self).has(line) {
+        @has(line)
+          and @warm_up(line) == (old self).warm_up(line)
+          and @reach(line) == (old self).reach(line)
+      }
     }
   }
 
@@ -59,7 +63,7 @@ pub fn Plan.new() -> Plan {
 
 // Returns the line of the readings themselves.
 pub fn Plan.readings(self) -> Line {
-  claim @warm_up(result) == 1
+  claim @warm_up(result) == 1 and @reach(result) == 1e100
 
   Line { index: 0 }
 }
@@ -75,7 +79,9 @@ pub fn Plan.warm_up(self, line: Line) -> Int {
 pub fn Plan.simple(edit self, source: Line, period: Period) -> Line fails PlanError {
   require @has(source)
 
+  claim fails == ((old self).warm_up(source) + period - 1 > Int.max_value())
   claim if succeeds { @warm_up(result) == @warm_up(source) + period - 1 }
+  claim if succeeds { @reach(result) == @reach(source) }
 
   @smooth(source, :simple(Simple(period)))
 }
@@ -85,7 +91,9 @@ pub fn Plan.simple(edit self, source: Line, period: Period) -> Line fails PlanEr
 pub fn Plan.weighted(edit self, source: Line, period: Period) -> Line fails PlanError {
   require @has(source)
 
+  claim fails == ((old self).warm_up(source) + period - 1 > Int.max_value())
   claim if succeeds { @warm_up(result) == @warm_up(source) + period - 1 }
+  claim if succeeds { @reach(result) == @reach(source) }
 
   @smooth(source, :weighted(Weighted(period)))
 }
@@ -95,7 +103,9 @@ pub fn Plan.weighted(edit self, source: Line, period: Period) -> Line fails Plan
 pub fn Plan.exponential(edit self, source: Line, period: Period) -> Line fails PlanError {
   require @has(source)
 
+  claim fails == ((old self).warm_up(source) + period - 1 > Int.max_value())
   claim if succeeds { @warm_up(result) == @warm_up(source) + period - 1 }
+  claim if succeeds { @reach(result) == @reach(source) }
 
   @smooth(source, :exponential(Exponential(period)))
 }
@@ -112,7 +122,9 @@ pub fn Plan.adaptive(
 ) -> Line fails PlanError {
   require @has(source)
 
+  claim fails == (fast > slow or (old self).warm_up(source) + period > Int.max_value())
   claim if succeeds { @warm_up(result) == @warm_up(source) + period }
+  claim if succeeds { @reach(result) == @reach(source) }
 
   // Swapped periods would give an average that chases noise and ignores trends.
   if fast > slow { fail :fast_exceeds_slow }
@@ -123,14 +135,17 @@ pub fn Plan.adaptive(
 pub fn Plan.deviation(edit self, source: Line, period: Period) -> Line fails PlanError {
   require @has(source)
 
+  claim fails == ((old self).warm_up(source) + period - 1 > Int.max_value())
   claim if succeeds { @warm_up(result) == @warm_up(source) + period - 1 }
+  claim if succeeds { @reach(result) == @reach(source) }
 
   @smooth(source, :deviation(Deviation(period)))
 }
 
 // Adds a level line, such as a threshold.
 pub fn Plan.constant(edit self, value: F64) -> Line fails PlanError {
-  claim if succeeds { @warm_up(result) == 1 }
+  claim succeeds == (-1e100 <= value <= 1e100)
+  claim if succeeds { @warm_up(result) == 1 and @reach(result) == value.abs() }
 
   if not is_in_range(value) { fail :bad_number(value) }
   add_stage(edit @stages, Stage { formula: :constant(value), warm_up: 1, reach: value.abs() })
@@ -140,7 +155,11 @@ pub fn Plan.constant(edit self, value: F64) -> Line fails PlanError {
 pub fn Plan.scaled(edit self, source: Line, factor: F64) -> Line fails PlanError {
   require @has(source)
 
-  claim if succeeds { @warm_up(result) == @warm_up(source) }
+  spec furthest = factor.abs() * (old self).reach(source)
+  claim succeeds == (-1e100 <= factor <= 1e100 and furthest <= 1e140)
+  claim if succeeds {
+    @warm_up(result) == @warm_up(source) and @reach(result) == furthest
+  }
 
   if not is_in_range(factor) { fail :bad_number(factor) }
   reach = factor.abs() * @reach(source)
@@ -155,6 +174,9 @@ pub fn Plan.scaled(edit self, source: Line, factor: F64) -> Line fails PlanError
 pub fn Plan.sum(edit self, left: Line, right: Line) -> Line fails PlanError {
   require @has(left), @has(right)
 
+  spec furthest = furthest_sum((old self).reach(left), (old self).reach(right))
+  claim succeeds == (furthest <= 1e140)
+  claim if succeeds { @reach(result) == furthest }
   claim if succeeds { @warm_up(result) == max(@warm_up(left), @warm_up(right)) }
 
   @combine(left, :plus, right)
@@ -164,6 +186,9 @@ pub fn Plan.sum(edit self, left: Line, right: Line) -> Line fails PlanError {
 pub fn Plan.difference(edit self, left: Line, right: Line) -> Line fails PlanError {
   require @has(left), @has(right)
 
+  spec furthest = furthest_sum((old self).reach(left), (old self).reach(right))
+  claim succeeds == (furthest <= 1e140)
+  claim if succeeds { @reach(result) == furthest }
   claim if succeeds { @warm_up(result) == max(@warm_up(left), @warm_up(right)) }
 
   @combine(left, :minus, right)
@@ -173,6 +198,12 @@ pub fn Plan.difference(edit self, left: Line, right: Line) -> Line fails PlanErr
 // are ignored, so the bands never change places.
 pub fn Plan.bands(edit self, middle: Line, spread: Line, width: F64) -> Bands fails PlanError {
   require @has(middle), @has(spread)
+
+  spec furthest = furthest_sum((old self).reach(middle), width.abs() * (old self).reach(spread))
+  claim succeeds == (-1e100 <= width <= 1e100 and furthest <= 1e140)
+  claim if succeeds {
+    @reach(result.lower) == furthest and @reach(result.upper) == furthest
+  }
 
   claim if succeeds {
     @warm_up(result.lower) == max(@warm_up(middle), @warm_up(spread))
@@ -235,3 +266,6 @@ fn add_stage(edit stages: List<Stage>, take stage: Stage) -> Line fails PlanErro
   stages.push(stage)
   Line { index: stages.size - 1 }
 }
+
+// How far from 0 the sum of two numbers can get, given how far each can.
+spec fn furthest_sum(left: F64, right: F64) -> F64 { max(left + right, -(-left + -right)) }
