@@ -1,4 +1,5 @@
 // Compares each average with its exact value, at every size and over long periods.
+import averages { Network, Plan }
 import big { Integer }
 import random
 import ./exact { Running, exact, is_within }
@@ -108,5 +109,31 @@ test "a steady figure of any size has no deviation, whatever came before" {
     values = series(:any_size, largest_size, 3, size) + series(:steady, size, period, size)
     spread = run(values, (edit plan, source) => plan.deviation(source, period))
     expect spread.shown[values.size - 1] == 0.0
+  }
+}
+
+test "sums, differences, scaled lines and bands are plain F64 arithmetic at every size" {
+  var plan = Plan()
+  left = plan.readings()
+  right = plan.simple(left, 2)
+  bands = plan.bands(left, right, 0.3)
+  lines = [
+    plan.sum(left, right),
+    plan.difference(left, right),
+    plan.scaled(right, -0.3),
+    bands.lower,
+    bands.upper,
+  ]
+
+  var network = Network(plan)
+  network.feed(0.0, :final)
+  shape = each(Shape.steady, :last_digits, :noise)
+  for size in least_size..=331 {
+    for a in series(shape, size, 4, size) {
+      report = network.feed(a, :final)
+      b = report.value(right) else panic("it has had two readings")
+      expect lines.filter_map(line => report.value(line))
+        == [a + b, a - b, -0.3 * b, a - 0.3 * b.abs(), a + 0.3 * b.abs()]
+    }
   }
 }
