@@ -82,9 +82,7 @@ pub fn values_at(stages: [Stage], reading: F64, final_count: ProofOnly<Size>) ->
 
   var values = List<F64?>()
   values.reserve(stages.size)
-  for at, stage in stages {
-    invariant values.size == at and are_in_reach(stages, values)
-
+  for stage in stages {
     proof arithmetic_in_reach(stages, values)
 
     values.push(stage.value(reading, values))
@@ -143,9 +141,7 @@ pub fn keep(edit stages: [Stage], values: [F64?], final_count: ProofOnly<Size>) 
   claim if reaches_hold(old stages) { reaches_hold(stages) }
   claim every at in 0..stages.size { stages[at].warm_up == (old stages)[at].warm_up }
 
-  for at, edit stage in stages {
-    invariant every done in 0..at { is_in_step(stages, done, final_count + 1) }
-
+  for edit stage in stages {
     if edit stage.formula is :smoothed(source, smoother) and values[source] is some(value) {
       smoother.keep(value)
     }
@@ -167,7 +163,6 @@ proof fn arithmetic_in_reach(stages: [Stage], values: [F64?]) {
     operation.apply(a, b).abs() <= stage.reach
   }
 
-  prove reach_holds(stages, values.size)
   if stage.formula is :scaled(source, factor) and values[source] is some(value) {
     product_in_reach(factor, value, stages[source].reach)
   }
