@@ -65,7 +65,9 @@ bollinger = plan.bands(mean, plan.deviation(price, 20), 2.0)
 envelope = plan.bands(mean, mean, 0.05)
 ```
 
-A call fails with a `PlanError` if a number is NaN or beyond ±1e100, if some reading could take the line beyond ±1e140, if `fast` is longer than `slow`, or if the warm-up wouldn't fit in an Int. A period is at least 1, so check one from outside with `Period.of(n)`.
+A call fails with a `PlanError` if a number is NaN or beyond ±1e100, if the line's *reach* is beyond 1e140, if `fast` is longer than `slow`, or if the warm-up wouldn't fit in an Int. A period is at least 1, so check one from outside with `Period.of(n)`.
+
+A line's reach is how far from 0 it could get, with each of its inputs at their worst. It's 1e100 for the readings, a constant's own size, and the source's reach for an average or a deviation. Scaling multiplies it, a sum or a difference adds the two, and a band's is the middle's plus width × the spread's.
 
 ## Feeding
 `Network(plan)` starts a network. One plan can start many, such as one for each server on a dashboard, and they all take that plan's lines and watches. Don't use another plan's: that would read the wrong line, or panic.
@@ -82,7 +84,7 @@ A call fails with a `PlanError` if a number is NaN or beyond ±1e100, if some re
 
 `feed` fails with `BadReading` if the reading is NaN or beyond ±1e100. Lines that touch and turn back haven't crossed, and nor have lines that part for the first time.
 
-A reading takes about 0.2 µs a line or less, whatever the periods. Sums are kept exactly, so simple and weighted averages and deviations don't drift, and forget a spike entirely once it leaves their window. Each line's value is still rounded to an F64, so two long chains that are equal on paper may differ in their last digits, and cross.
+A reading takes about 0.25 µs a line or less, whatever the periods. Sums are kept exactly, so simple and weighted averages and deviations don't drift, and forget a spike entirely once it leaves their window. Exponential and adaptive averages carry extra digits, so they get all the way to a figure that has stopped moving. Each line's value is still rounded to an F64, so two long chains that are equal on paper may differ in their last digits, and cross.
 
 ## What's proved
 For every network and every run of readings (proved.stet has the laws):
@@ -91,10 +93,26 @@ For every network and every run of readings (proved.stet has the laws):
 - Warm-ups are as in the table, so none is shorter than an input's. A line has no value before its warm-up, and has one at every reading from then on.
 - Upward and downward crossings alternate. One is reported exactly when a final reading shows the lines in the opposite order from the last final reading at which they differed.
 - A reading is refused exactly when it's NaN or beyond ±1e100. A refused reading changes no network, and a refused line changes no plan.
+- A plan refuses a line for the reasons above and no others, and each reach is as described. Which `PlanError` it gives is only tested.
+- Every value in a report is a number within ±1e140, and so never infinite or NaN. For sums, differences, scaled lines and bands, that's proved from their arithmetic. For averages and deviations, it rests on the first check below.
+
+Two parts of the formulas are proved too: an exponential weight is 2 / (n + 1) to 15 digits at every period, and values leave a window in the order that they came, only once it's full. The proofs stop there, since the prover can't follow an exact sum.
+
+## What's checked at run time
+- Each value of an average or a deviation is checked to be finite, and is held to its line's reach, which rounding could pass by a last digit. A bug that made one infinite or NaN would panic in `feed`, before the network changed.
+- A period is at least 1, a line or a watch has a number that its plan has given out, and no count overflows.
 
 ## What's only tested
-- The values themselves. Generated networks are compared with the textbook formulas (tests/model.tests).
-- That a steady figure averages to exactly itself, that a spike leaves nothing behind, and that no line becomes infinite or NaN.
-- Which lines a plan accepts and refuses.
+That each line's value is what its formula says, and that the check for a finite value never fails.
 
-A period is checked at run time to be at least 1, and a line or a watch to have a number that its plan has given out.
+tests/accuracy.tests compares the averages and the deviation with exact arithmetic, at every power of 2 from 5e-324 to 2e139. It uses steady runs, values that differ only in their last digits, noise, climbs, spikes and mixed sizes. At some of those sizes it tries periods of up to 1,100. It allows these errors, where a *last place* is the gap between neighboring F64s:
+
+| Line | Error, against the values that its source showed |
+|-|-|
+| Simple, weighted | Under 1 last place. So a steady figure averages to exactly itself, and a spike leaves nothing behind |
+| Exponential, adaptive | Under 1 last place, plus 2^-48 of each earlier move, which fades as that move does. A figure that was always steady averages to exactly itself |
+| Deviation | Under 2 last places. A steady figure's is exactly 0 |
+
+- test/long_run.stet runs 3.6 million readings at periods of 7 and 1,000,000, and expects exact values on a climb before and after a stretch of wild ones.
+- tests/model.tests compares generated networks, at short periods, with the textbook formulas.
+- tests/overflow.tests takes each kind of line up to the limit of 1e140, and tries to pass it.

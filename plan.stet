@@ -267,5 +267,6 @@ fn add_stage(edit stages: List<Stage>, take stage: Stage) -> Line fails PlanErro
   Line { index: stages.size - 1 }
 }
 
-// How far from 0 the sum of two numbers can get, given how far each can.
+// How far from 0 the sum of two numbers can get, given how far each can. This is for claims, and is
+// kept apart from `Operation.reach` so that a slip there can't change both.
 spec fn furthest_sum(left: F64, right: F64) -> F64 { max(left + right, -(-left + -right)) }
