@@ -1,5 +1,6 @@
 // Uses lines and watches with a plan that didn't give them out.
-import averages { Network, Plan }
+import averages { Line, Mark, Network, Plan, Report, Watch }
+import random
 import sim
 import tasks
 
@@ -25,4 +26,96 @@ test "a watch from a copy of a plan doesn't report a rise as a fall" {
   network.feed(5.0, :final)
   report = network.feed(15.0, :final)
   expect tasks.isolated(() => report.crossing(over_limit)) fails tasks.StopReport { .. }
+}
+
+const variant_count = 28
+
+// Each of these lines differs from some other in just one thing: its kind, an input or a number.
+fn add_variant(edit plan: Plan, variant: Int, a: Line, b: Line) -> Line {
+  match variant {
+    0 => plan.simple(a, 3)
+    1 => plan.simple(b, 3)
+    2 => plan.simple(a, 4)
+    3 => plan.weighted(a, 3)
+    4 => plan.weighted(a, 4)
+    5 => plan.exponential(a, 3)
+    6 => plan.exponential(a, 4)
+    7 => plan.deviation(a, 3)
+    8 => plan.deviation(a, 4)
+    9 => plan.adaptive(a, 3)
+    10 => plan.adaptive(a, 4)
+    11 => plan.adaptive(a, 3, fast: 3)
+    12 => plan.adaptive(a, 3, slow: 3)
+    13 => plan.constant(3.0)
+    14 => plan.constant(-3.0)
+    15 => plan.scaled(a, 3.0)
+    16 => plan.scaled(b, 3.0)
+    17 => plan.scaled(a, -3.0)
+    18 => plan.scaled(a, 3.0000000000000004)
+    19 => plan.sum(a, b)
+    20 => plan.sum(a, a)
+    21 => plan.sum(b, b)
+    22 => plan.difference(a, b)
+    23 => plan.difference(b, a)
+    24 => plan.bands(a, b, 1.0).lower
+    25 => plan.bands(a, b, 2.0).lower
+    26 => plan.bands(a, b, 1.0).upper
+    27 => plan.bands(a, b, 2.0).upper
+    else => panic("there's no variant {variant}")
+  }
+}
+
+data Sample { plan: Plan, lines: List<Line>, watches: List<Watch> }
+
+// Apart from the variant, every sample is made by the same calls.
+fn sample(variant: Int) -> Sample {
+  var plan = Plan()
+  mean = plan.simple(plan.readings(), 2)
+  line = add_variant(edit plan, variant, plan.readings(), mean)
+  lines: List<Line> = [mean, line, plan.simple(line, 2)]
+  watches: List<Watch> = [plan.watch(line, mean), plan.watch(mean, line)]
+  Sample { plan, lines, watches }
+}
+
+fn run(plan: Plan) -> List<Report> {
+  var network = Network(plan), rng = random.new(1)
+  List.filled_by(40, _ => network.feed(20.0 * rng.float() - 10.0, random_mark(edit rng)))
+}
+
+fn random_mark(edit rng: random.Rng) -> Mark {
+  if rng.chance(0.3) { :provisional } else { :final }
+}
+
+// Asking the other plan either panics, or gives what the plan that was meant would have given.
+fn expect_no_wrong_answer<T: Copy + Owned + Equal>(
+  own: Plan,
+  other: Plan,
+  ask: concurrent fn(Plan) -> T,
+) {
+  wanted = ask(own)
+  answer = tasks.isolated(() => ask(other)) catch tasks.StopReport(_) { return }
+  expect answer == wanted
+}
+
+test "no line or watch gets a wrong answer from another plan" {
+  sim.allow_panics(100)
+  own = sample(each(0..variant_count))
+  other = sample(each(0..variant_count)).plan
+  for line in own.lines {
+    expect_no_wrong_answer(own.plan, other, plan => plan.warm_up(line))
+    expect_no_wrong_answer(own.plan, other, plan => Network(plan).readings_left(line))
+    expect_no_wrong_answer(own.plan, other, plan => run(plan).map(report => report.value(line)))
+    expect_no_wrong_answer(own.plan, other, plan => {
+      var longer = copy plan
+      doubled = longer.sum(line, line)
+      run(longer).map(report => report.value(doubled))
+    })
+  }
+
+  for watch in own.watches {
+    expect_no_wrong_answer(own.plan, other, plan => run(plan).map(report => report.crossing(watch)))
+    expect_no_wrong_answer(own.plan, other, plan => {
+      run(plan).map(report => report.pending_crossing(watch))
+    })
+  }
 }
