@@ -12,6 +12,7 @@
 4. A provisional reading shows the values that it would show if it were final.
 5. A reading that's refused changes nothing, and one that's accepted never makes a line infinite or NaN.
 6. Each average is what its formula says, however long it has run. A steady figure averages to exactly itself, and a spike that has left a window leaves nothing behind.
+7. A line or a watch never reads a different one, whichever plan, network or report it's used with.
 
 ## Other rules
 - An adaptive average starts from the source's value just before its own first one.

@@ -70,7 +70,7 @@ A call fails with a `PlanError` if a number is NaN or beyond ±1e100, if the lin
 A line's reach is how far from 0 it could get, with each of its inputs at their worst. It's 1e100 for the readings, a constant's own size, and the source's reach for an average or a deviation. Scaling multiplies it, a sum or a difference adds the two, and a band's is the middle's plus width × the spread's.
 
 ## Feeding
-`Network(plan)` starts a network. One plan can start many, such as one for each server on a dashboard, and they all take that plan's lines and watches. Don't use another plan's: that would read the wrong line, or panic.
+`Network(plan)` starts a network. One plan can start many, such as one for each server on a dashboard, and each takes the lines and watches that the plan had when it started. Using one that was added later panics. So does using another plan's, unless both plans made the same one in the same place.
 
 | Call | What it does |
 |-|-|
@@ -100,7 +100,8 @@ Two parts of the formulas are proved too: an exponential weight is 2 / (n + 1) t
 
 ## What's checked at run time
 - Each value of an average or a deviation is checked to be finite, and is held to its line's reach, which rounding could pass by a last digit. A bug that made one infinite or NaN would panic in `feed`, before the network changed.
-- A period is at least 1, a line or a watch has a number that its plan has given out, and no count overflows.
+- A line or a watch is one that its plan has given out. That's judged by its place and by a 64-bit hash of how it was made.
+- A period is at least 1, and no count overflows.
 
 ## What's only tested
 That each line's value is what its formula says, and that the check for a finite value never fails.
@@ -115,4 +116,5 @@ tests/accuracy.tests compares the averages and the deviation with exact arithmet
 
 - test/long_run.stet runs 3.6 million readings at periods of 7 and 1,000,000, and expects exact values on a climb before and after a stretch of wild ones.
 - tests/model.tests compares generated networks, at short periods, with the textbook formulas.
+- tests/mixups.tests uses lines and watches with plans that differ from their own in one kind, input or number.
 - tests/overflow.tests takes each kind of line up to the limit of 1e140, and tries to pass it.

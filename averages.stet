@@ -6,8 +6,9 @@ pub module
 
 must only panic explicitly
 
-part plan
+part handles, plan
 
+import xxh { xxh64 }
 import ./crossings { Watcher }
 import ./smoothers/adaptive { Adaptive }
 import ./smoothers/deviation { Deviation }
@@ -40,13 +41,25 @@ BadReading is Shown {
 }
 
 // A plan at work on one series of readings. It remembers only the final ones.
-pub type Network { stages: List<Stage>, watchers: List<Watcher>, pub readonly final_count: Size }
+pub type Network {
+  stages: List<Stage>,
+  watchers: List<Watcher>,
+  handles: Frozen<Handles>,
+  pub readonly final_count: Size,
+}
+  claim @handles.lines.size == @stages.size and @handles.watches.size == @watchers.size
   claim in_step(@stages, @final_count)
   claim reaches_hold(@stages)
   claim every watcher in @watchers { watcher.is_within(@stages.size) }
 
 // What a network showed at one reading.
-pub type Report { pub readonly mark: Mark, values: List<F64?>, turns: List<Direction?> }
+pub type Report {
+  pub readonly mark: Mark,
+  values: List<F64?>,
+  turns: List<Direction?>,
+  handles: Frozen<Handles>,
+}
+  claim @handles.lines.size == @values.size and @handles.watches.size == @turns.size
   // No line is ever infinite or NaN.
   claim every shown in @values {
     if shown is some(value) { -1e140 <= value <= 1e140 }
@@ -61,7 +74,12 @@ pub fn Network.new(plan: Plan) -> Network {
     }
   }
 
-  Network { stages: plan.stages, watchers: plan.watchers, final_count: 0 }
+  Network {
+    stages: plan.stages,
+    watchers: plan.watchers,
+    handles: Frozen.of(plan.handles),
+    final_count: 0,
+  }
 }
 
 // Works out every line at this reading. Only a final reading changes the network.
@@ -108,7 +126,7 @@ pub fn Network.feed(edit self, reading: F64, mark: Mark) -> ignorable Report fai
     @final_count += 1
   }
 
-  Report { mark, values, turns }
+  Report { mark, values, turns, handles: @handles }
 }
 
 fn is_in_range(number: F64) -> Bool { number.abs() <= largest_reading }
@@ -121,11 +139,11 @@ pub fn Network.readings_left(self, line: Line) -> Int {
   max(@stages[line.index].warm_up - @final_count, 0)
 }
 
-fn Network.has(self, line: Line) -> Bool { line.index < @stages.size }
+fn Network.has(self, line: Line) -> Bool { @handles.has(line) }
 
 // Returns the line's value, or none if it's still warming up.
 pub fn Report.value(self, line: Line) -> F64? {
-  require line.index < @values.size
+  require @handles.has(line)
 
   claim if result is some(value) { -1e140 <= value <= 1e140 }
 
@@ -135,14 +153,14 @@ pub fn Report.value(self, line: Line) -> F64? {
 // Returns the way that the watched line crossed the other at this reading. Only a final reading
 // has crossings, so one is never repeated or taken back.
 pub fn Report.crossing(self, watch: Watch) -> Direction? {
-  require watch.index < @turns.size
+  require @handles.has_watch(watch)
 
   if @mark is :final { @turns[watch.index] } else { none }
 }
 
 // Returns the crossing that this provisional reading would make if it were final.
 pub fn Report.pending_crossing(self, watch: Watch) -> Direction? {
-  require watch.index < @turns.size
+  require @handles.has_watch(watch)
 
   if @mark is :provisional { @turns[watch.index] } else { none }
 }

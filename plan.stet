@@ -3,21 +3,11 @@ part of averages
 // How many values an average looks at.
 pub type Period = Int where it >= 1
 
-// Refers to one line of a plan. Nothing ties it to that plan, so use it only there, and with the
-// plan's networks and their reports.
-pub type Line { index: Size }
-
-Line is Equal
-
-// Refers to a pair of lines whose crossings are reported. Like a Line, it belongs to one plan.
-pub type Watch { index: Size }
-
-Watch is Equal
-
 pub data Bands { lower: Line, upper: Line }
 
 // Describes a network. A line can only be made from lines that exist, so there are no cycles.
-pub type Plan { stages: List<Stage>, watchers: List<Watcher> = [] }
+pub type Plan { stages: List<Stage>, watchers: List<Watcher> = [], handles: Handles }
+  claim @handles.lines.size == @stages.size and @handles.watches.size == @watchers.size
   claim @stages.size > 0 and @stages[0].warm_up == 1 and in_step(@stages, 0)
   claim reaches_hold(@stages) and @stages[0].reach == 1e100
   claim every watcher in @watchers { watcher.is_within(@stages.size) and watcher.side is none }
@@ -58,14 +48,17 @@ PlanError is Shown {
 
 // Returns a plan whose only line is `readings()`.
 pub fn Plan.new() -> Plan {
-  Plan { stages: [Stage { formula: :readings, warm_up: 1, reach: largest_reading }] }
+  Plan {
+    stages: [Stage { formula: :readings, warm_up: 1, reach: largest_reading }],
+    handles: Handles { lines: [xxh64("readings")] },
+  }
 }
 
 // Returns the line of the readings themselves.
 pub fn Plan.readings(self) -> Line {
   claim @warm_up(result) == 1 and @reach(result) == 1e100
 
-  Line { index: 0 }
+  Line { index: 0, fingerprint: @handles.lines[0] }
 }
 
 // Returns the number of the reading at which the line first has a value, counting from 1.
@@ -83,7 +76,7 @@ pub fn Plan.simple(edit self, source: Line, period: Period) -> Line fails PlanEr
   claim if succeeds { @warm_up(result) == @warm_up(source) + period - 1 }
   claim if succeeds { @reach(result) == @reach(source) }
 
-  @smooth(source, :simple(Simple(period)))
+  @smooth(source, :simple(Simple(period)), "simple {period}")
 }
 
 // Adds the mean of the source's last `period` values, weighted from 1 for the oldest up to `period`
@@ -95,7 +88,7 @@ pub fn Plan.weighted(edit self, source: Line, period: Period) -> Line fails Plan
   claim if succeeds { @warm_up(result) == @warm_up(source) + period - 1 }
   claim if succeeds { @reach(result) == @reach(source) }
 
-  @smooth(source, :weighted(Weighted(period)))
+  @smooth(source, :weighted(Weighted(period)), "weighted {period}")
 }
 
 // Adds an average that starts at the mean of the source's first `period` values, and then moves
@@ -107,7 +100,7 @@ pub fn Plan.exponential(edit self, source: Line, period: Period) -> Line fails P
   claim if succeeds { @warm_up(result) == @warm_up(source) + period - 1 }
   claim if succeeds { @reach(result) == @reach(source) }
 
-  @smooth(source, :exponential(Exponential(period)))
+  @smooth(source, :exponential(Exponential(period)), "exponential {period}")
 }
 
 // Adds Kaufman's adaptive average. It compares how far the source got in its last `period` steps
@@ -128,7 +121,7 @@ pub fn Plan.adaptive(
 
   // Swapped periods would give an average that chases noise and ignores trends.
   if fast > slow { fail :fast_exceeds_slow }
-  @smooth(source, :adaptive(Adaptive(period, fast, slow)))
+  @smooth(source, :adaptive(Adaptive(period, fast, slow)), "adaptive {period} {fast} {slow}")
 }
 
 // Adds the population standard deviation of the source's last `period` values.
@@ -139,7 +132,7 @@ pub fn Plan.deviation(edit self, source: Line, period: Period) -> Line fails Pla
   claim if succeeds { @warm_up(result) == @warm_up(source) + period - 1 }
   claim if succeeds { @reach(result) == @reach(source) }
 
-  @smooth(source, :deviation(Deviation(period)))
+  @smooth(source, :deviation(Deviation(period)), "deviation {period}")
 }
 
 // Adds a level line, such as a threshold.
@@ -149,6 +142,7 @@ pub fn Plan.constant(edit self, value: F64) -> Line fails PlanError {
 
   if not is_in_range(value) { fail :bad_number(value) }
   add_stage(edit @stages, Stage { formula: :constant(value), warm_up: 1, reach: value.abs() })
+  @handles.add_line("constant {value}")
 }
 
 // Adds `source` times `factor`.
@@ -168,6 +162,8 @@ pub fn Plan.scaled(edit self, source: Line, factor: F64) -> Line fails PlanError
     warm_up: @warm_up(source),
     reach,
   })
+
+  @handles.add_line("{source.fingerprint} scaled {factor}")
 }
 
 // Adds `left` plus `right`.
@@ -226,10 +222,10 @@ pub fn Plan.watch(edit self, line: Line, other: Line) -> Watch {
   claim @watches(result, line, other)
 
   @watchers.push(Watcher { line: line.index, other: other.index })
-  Watch { index: @watchers.size - 1 }
+  @handles.add_watch("{line.fingerprint} against {other.fingerprint}")
 }
 
-fn Plan.has(self, line: Line) -> Bool { line.index < @stages.size }
+fn Plan.has(self, line: Line) -> Bool { @handles.has(line) }
 
 fn Plan.reach(self, line: Line) -> F64 {
   require @has(line)
@@ -238,7 +234,8 @@ fn Plan.reach(self, line: Line) -> F64 {
 }
 
 // A smoother is given nothing until its source has warmed up, so their waits add up.
-fn Plan.smooth(edit self, source: Line, take smoother: Smoother) -> Line fails PlanError {
+fn Plan.smooth(edit self, source: Line, take smoother: Smoother, recipe: Str) -> Line
+    fails PlanError {
   require @has(source)
 
   warm_up = @warm_up(source).checked_add(smoother.missing()) else fail :warm_up_too_long
@@ -247,6 +244,8 @@ fn Plan.smooth(edit self, source: Line, take smoother: Smoother) -> Line fails P
     warm_up,
     reach: @reach(source),
   })
+
+  @handles.add_line("{source.fingerprint} {recipe}")
 }
 
 // Two inputs warm up side by side, so the slower one decides.
@@ -259,12 +258,13 @@ fn Plan.combine(edit self, left: Line, operation: Operation, right: Line) -> Lin
     warm_up: max(@warm_up(left), @warm_up(right)),
     reach: operation.reach(@reach(left), @reach(right)),
   })
+
+  @handles.add_line("{left.fingerprint} {operation} {right.fingerprint}")
 }
 
-fn add_stage(edit stages: List<Stage>, take stage: Stage) -> Line fails PlanError {
+fn add_stage(edit stages: List<Stage>, take stage: Stage) fails PlanError {
   if stage.reach > largest_reach { fail :could_overflow }
   stages.push(stage)
-  Line { index: stages.size - 1 }
 }
 
 // How far from 0 the sum of two numbers can get, given how far each can. This is for claims, and is

@@ -119,3 +119,25 @@ test "no line or watch gets a wrong answer from another plan" {
     })
   }
 }
+
+test "lines and watches work with a plan that was made by the same calls, and then added to" {
+  variant = each(0..variant_count)
+  own = sample(variant)
+  var twin = sample(variant).plan
+  _ = twin.constant(1.0)
+  twin_reports = run(twin)
+  for at, report in run(own.plan) {
+    for line in own.lines { expect twin_reports[at].value(line) == report.value(line) }
+    for watch in own.watches {
+      expect twin_reports[at].crossing(watch) == report.crossing(watch)
+    }
+  }
+}
+
+test "a network doesn't have a line that was added after it started" {
+  sim.allow_panics(1)
+  var plan = Plan()
+  network = Network(plan)
+  late = plan.constant(1.0)
+  expect tasks.isolated(() => network.readings_left(late)) fails tasks.StopReport { .. }
+}
