@@ -167,6 +167,8 @@ pub fn Report.pending_crossing(self, watch: Watch) -> Direction? {
 
 // The rest of this file is for proofs, and is never compiled.
 
+internal spec fn Plan.has_watch(self, watch: Watch) -> Bool { @handles.has_watch(watch) }
+
 // Whether the plan has this watch, on these lines.
 internal spec fn Plan.watches(self, watch: Watch, line: Line, other: Line) -> Bool {
   watch.index < @watchers.size

@@ -19,6 +19,11 @@ pub type Plan { stages: List<Stage>, watchers: List<Watcher> = [], handles: Hand
     @watchers.size >= old @watchers.size
       and every at, watcher in old @watchers { @watchers[at] == watcher }
   }
+  claim every pub method {
+    every watch: Watch {
+      if (old self).has_watch(watch) { @has_watch(watch) }
+    }
+  }
   // Adding a line changes no other line's warm-up or reach.
   claim every pub method {
     every line: Line {
@@ -56,7 +61,7 @@ pub fn Plan.new() -> Plan {
 
 // Returns the line of the readings themselves.
 pub fn Plan.readings(self) -> Line {
-  claim @warm_up(result) == 1 and @reach(result) == 1e100
+  claim @has(result) and @warm_up(result) == 1 and @reach(result) == 1e100
 
   Line { index: 0, fingerprint: @handles.lines[0] }
 }
@@ -73,7 +78,10 @@ pub fn Plan.simple(edit self, source: Line, period: Period) -> Line fails PlanEr
   require @has(source)
 
   claim fails == ((old self).warm_up(source) + period - 1 > Int.max_value())
-  claim if succeeds { @warm_up(result) == @warm_up(source) + period - 1 }
+  claim if succeeds {
+    @has(result) and @warm_up(result) == @warm_up(source) + period - 1
+  }
+
   claim if succeeds { @reach(result) == @reach(source) }
 
   @smooth(source, :simple(Simple(period)), "simple {period}")
@@ -85,7 +93,10 @@ pub fn Plan.weighted(edit self, source: Line, period: Period) -> Line fails Plan
   require @has(source)
 
   claim fails == ((old self).warm_up(source) + period - 1 > Int.max_value())
-  claim if succeeds { @warm_up(result) == @warm_up(source) + period - 1 }
+  claim if succeeds {
+    @has(result) and @warm_up(result) == @warm_up(source) + period - 1
+  }
+
   claim if succeeds { @reach(result) == @reach(source) }
 
   @smooth(source, :weighted(Weighted(period)), "weighted {period}")
@@ -97,7 +108,10 @@ pub fn Plan.exponential(edit self, source: Line, period: Period) -> Line fails P
   require @has(source)
 
   claim fails == ((old self).warm_up(source) + period - 1 > Int.max_value())
-  claim if succeeds { @warm_up(result) == @warm_up(source) + period - 1 }
+  claim if succeeds {
+    @has(result) and @warm_up(result) == @warm_up(source) + period - 1
+  }
+
   claim if succeeds { @reach(result) == @reach(source) }
 
   @smooth(source, :exponential(Exponential(period)), "exponential {period}")
@@ -116,7 +130,10 @@ pub fn Plan.adaptive(
   require @has(source)
 
   claim fails == (fast > slow or (old self).warm_up(source) + period > Int.max_value())
-  claim if succeeds { @warm_up(result) == @warm_up(source) + period }
+  claim if succeeds {
+    @has(result) and @warm_up(result) == @warm_up(source) + period
+  }
+
   claim if succeeds { @reach(result) == @reach(source) }
 
   // Swapped periods would give an average that chases noise and ignores trends.
@@ -129,7 +146,10 @@ pub fn Plan.deviation(edit self, source: Line, period: Period) -> Line fails Pla
   require @has(source)
 
   claim fails == ((old self).warm_up(source) + period - 1 > Int.max_value())
-  claim if succeeds { @warm_up(result) == @warm_up(source) + period - 1 }
+  claim if succeeds {
+    @has(result) and @warm_up(result) == @warm_up(source) + period - 1
+  }
+
   claim if succeeds { @reach(result) == @reach(source) }
 
   @smooth(source, :deviation(Deviation(period)), "deviation {period}")
@@ -138,7 +158,9 @@ pub fn Plan.deviation(edit self, source: Line, period: Period) -> Line fails Pla
 // Adds a level line, such as a threshold.
 pub fn Plan.constant(edit self, value: F64) -> Line fails PlanError {
   claim succeeds == (-1e100 <= value <= 1e100)
-  claim if succeeds { @warm_up(result) == 1 and @reach(result) == value.abs() }
+  claim if succeeds {
+    @has(result) and @warm_up(result) == 1 and @reach(result) == value.abs()
+  }
 
   if not is_in_range(value) { fail :bad_number(value) }
   add_stage(edit @stages, Stage { formula: :constant(value), warm_up: 1, reach: value.abs() })
@@ -152,7 +174,7 @@ pub fn Plan.scaled(edit self, source: Line, factor: F64) -> Line fails PlanError
   spec furthest = factor.abs() * (old self).reach(source)
   claim succeeds == (-1e100 <= factor <= 1e100 and furthest <= 1e140)
   claim if succeeds {
-    @warm_up(result) == @warm_up(source) and @reach(result) == furthest
+    @has(result) and @warm_up(result) == @warm_up(source) and @reach(result) == furthest
   }
 
   if not is_in_range(factor) { fail :bad_number(factor) }
@@ -173,7 +195,9 @@ pub fn Plan.sum(edit self, left: Line, right: Line) -> Line fails PlanError {
   spec furthest = furthest_sum((old self).reach(left), (old self).reach(right))
   claim succeeds == (furthest <= 1e140)
   claim if succeeds { @reach(result) == furthest }
-  claim if succeeds { @warm_up(result) == max(@warm_up(left), @warm_up(right)) }
+  claim if succeeds {
+    @has(result) and @warm_up(result) == max(@warm_up(left), @warm_up(right))
+  }
 
   @combine(left, :plus, right)
 }
@@ -185,7 +209,9 @@ pub fn Plan.difference(edit self, left: Line, right: Line) -> Line fails PlanErr
   spec furthest = furthest_sum((old self).reach(left), (old self).reach(right))
   claim succeeds == (furthest <= 1e140)
   claim if succeeds { @reach(result) == furthest }
-  claim if succeeds { @warm_up(result) == max(@warm_up(left), @warm_up(right)) }
+  claim if succeeds {
+    @has(result) and @warm_up(result) == max(@warm_up(left), @warm_up(right))
+  }
 
   @combine(left, :minus, right)
 }
@@ -197,6 +223,7 @@ pub fn Plan.bands(edit self, middle: Line, spread: Line, width: F64) -> Bands fa
 
   spec furthest = furthest_sum((old self).reach(middle), width.abs() * (old self).reach(spread))
   claim succeeds == (-1e100 <= width <= 1e100 and furthest <= 1e140)
+  claim if succeeds { @has(result.lower) and @has(result.upper) }
   claim if succeeds {
     @reach(result.lower) == furthest and @reach(result.upper) == furthest
   }
@@ -219,13 +246,13 @@ pub fn Plan.bands(edit self, middle: Line, spread: Line, width: F64) -> Bands fa
 pub fn Plan.watch(edit self, line: Line, other: Line) -> Watch {
   require @has(line), @has(other)
 
-  claim @watches(result, line, other)
+  claim @has_watch(result) and @watches(result, line, other)
 
   @watchers.push(Watcher { line: line.index, other: other.index })
   @handles.add_watch("{line.fingerprint} against {other.fingerprint}")
 }
 
-fn Plan.has(self, line: Line) -> Bool { @handles.has(line) }
+internal fn Plan.has(self, line: Line) -> Bool { @handles.has(line) }
 
 fn Plan.reach(self, line: Line) -> F64 {
   require @has(line)

@@ -1,8 +1,27 @@
 // Laws about whole runs of readings. This file is only here for its proofs, and uses only the calls
 // that a user has.
 import ./averages { Direction, Line, Mark, Network, Plan, Watch }
+import ./smoothers/adaptive { Adaptive }
+import ./smoothers/deviation { Deviation }
+import ./stages
 
 pub data Input { reading: F64, mark: Mark }
+
+// The other laws are about calls that return, so they'd allow a network that refused its own
+// plan's lines and watches. Here only checks inside `feed` may panic, and it isn't given either.
+pub fn own_lines_are_accepted(plan: Plan, line: Line, watch: Watch, inputs: [Input]) {
+  proved require plan.has(line), plan.has_watch(watch)
+
+  claim never panics except [Network.feed, Adaptive.level_with, Deviation.keep, stages.confine]
+
+  _ = plan.warm_up(line)
+  var network = Network(plan)
+  for input in inputs {
+    _ = network.readings_left(line)
+    report = network.feed(input.reading, input.mark) catch _ { continue }
+    _ = (report.value(line), report.crossing(watch), report.pending_crossing(watch))
+  }
+}
 
 // In any run, a line has a value exactly when the reading is at least the one that its warm-up
 // names. Provisional and refused readings don't move the count on.
