@@ -93,7 +93,8 @@ For every network and every run of readings (proved.stet has the laws):
 - Warm-ups are as in the table, so none is shorter than an input's. A line has no value before its warm-up, and has one at every reading from then on.
 - Upward and downward crossings alternate. One is reported exactly when a final reading shows the lines in the opposite order from the last final reading at which they differed.
 - A reading is refused exactly when it's NaN or beyond ±1e100. A refused reading changes no network, and a refused line changes no plan.
-- A plan refuses a line for the reasons above and no others, and each reach is as described. Which `PlanError` it gives is only tested.
+- A plan refuses a line for the reasons above and no others, and each reach is as described. The `PlanError` names a reason that applies, and a refusal that holds a number holds the one that was given.
+- A network and its reports take every line and watch that the plan had when it started.
 - Every value in a report is a number within ±1e140, and so never infinite or NaN. For sums, differences, scaled lines and bands, that's proved from their arithmetic. For averages and deviations, it rests on the first check below.
 
 Two parts of the formulas are proved too: an exponential weight is 2 / (n + 1) to 15 digits at every period, and values leave a window in the order that they came, only once it's full. The proofs stop there, since the prover can't follow an exact sum.

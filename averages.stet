@@ -85,6 +85,7 @@ pub fn Network.new(plan: Plan) -> Network {
 // Works out every line at this reading. Only a final reading changes the network.
 pub fn Network.feed(edit self, reading: F64, mark: Mark) -> ignorable Report fails BadReading {
   claim fails == not (-1e100 <= reading <= 1e100)
+  claim if fails BadReading { reading: refused } { identical(refused, reading) }
   claim if fails or mark is :provisional {
     identical(self, old self)
   } else {

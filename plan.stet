@@ -78,6 +78,7 @@ pub fn Plan.simple(edit self, source: Line, period: Period) -> Line fails PlanEr
   require @has(source)
 
   claim fails == ((old self).warm_up(source) + period - 1 > Int.max_value())
+  claim succeeds or fails :warm_up_too_long
   claim if succeeds {
     @has(result) and @warm_up(result) == @warm_up(source) + period - 1
   }
@@ -93,6 +94,7 @@ pub fn Plan.weighted(edit self, source: Line, period: Period) -> Line fails Plan
   require @has(source)
 
   claim fails == ((old self).warm_up(source) + period - 1 > Int.max_value())
+  claim succeeds or fails :warm_up_too_long
   claim if succeeds {
     @has(result) and @warm_up(result) == @warm_up(source) + period - 1
   }
@@ -108,6 +110,7 @@ pub fn Plan.exponential(edit self, source: Line, period: Period) -> Line fails P
   require @has(source)
 
   claim fails == ((old self).warm_up(source) + period - 1 > Int.max_value())
+  claim succeeds or fails :warm_up_too_long
   claim if succeeds {
     @has(result) and @warm_up(result) == @warm_up(source) + period - 1
   }
@@ -130,6 +133,7 @@ pub fn Plan.adaptive(
   require @has(source)
 
   claim fails == (fast > slow or (old self).warm_up(source) + period > Int.max_value())
+  claim if fast > slow { fails :fast_exceeds_slow } else { succeeds or fails :warm_up_too_long }
   claim if succeeds {
     @has(result) and @warm_up(result) == @warm_up(source) + period
   }
@@ -146,6 +150,7 @@ pub fn Plan.deviation(edit self, source: Line, period: Period) -> Line fails Pla
   require @has(source)
 
   claim fails == ((old self).warm_up(source) + period - 1 > Int.max_value())
+  claim succeeds or fails :warm_up_too_long
   claim if succeeds {
     @has(result) and @warm_up(result) == @warm_up(source) + period - 1
   }
@@ -158,6 +163,7 @@ pub fn Plan.deviation(edit self, source: Line, period: Period) -> Line fails Pla
 // Adds a level line, such as a threshold.
 pub fn Plan.constant(edit self, value: F64) -> Line fails PlanError {
   claim succeeds == (-1e100 <= value <= 1e100)
+  claim succeeds or (fails :bad_number(number) and identical(number, value))
   claim if succeeds {
     @has(result) and @warm_up(result) == 1 and @reach(result) == value.abs()
   }
@@ -173,6 +179,12 @@ pub fn Plan.scaled(edit self, source: Line, factor: F64) -> Line fails PlanError
 
   spec furthest = factor.abs() * (old self).reach(source)
   claim succeeds == (-1e100 <= factor <= 1e100 and furthest <= 1e140)
+  claim if -1e100 <= factor <= 1e100 {
+    succeeds or fails :could_overflow
+  } else {
+    fails :bad_number(number) and identical(number, factor)
+  }
+
   claim if succeeds {
     @has(result) and @warm_up(result) == @warm_up(source) and @reach(result) == furthest
   }
@@ -194,6 +206,7 @@ pub fn Plan.sum(edit self, left: Line, right: Line) -> Line fails PlanError {
 
   spec furthest = furthest_sum((old self).reach(left), (old self).reach(right))
   claim succeeds == (furthest <= 1e140)
+  claim succeeds or fails :could_overflow
   claim if succeeds { @reach(result) == furthest }
   claim if succeeds {
     @has(result) and @warm_up(result) == max(@warm_up(left), @warm_up(right))
@@ -208,6 +221,7 @@ pub fn Plan.difference(edit self, left: Line, right: Line) -> Line fails PlanErr
 
   spec furthest = furthest_sum((old self).reach(left), (old self).reach(right))
   claim succeeds == (furthest <= 1e140)
+  claim succeeds or fails :could_overflow
   claim if succeeds { @reach(result) == furthest }
   claim if succeeds {
     @has(result) and @warm_up(result) == max(@warm_up(left), @warm_up(right))
@@ -223,6 +237,12 @@ pub fn Plan.bands(edit self, middle: Line, spread: Line, width: F64) -> Bands fa
 
   spec furthest = furthest_sum((old self).reach(middle), width.abs() * (old self).reach(spread))
   claim succeeds == (-1e100 <= width <= 1e100 and furthest <= 1e140)
+  claim if -1e100 <= width <= 1e100 {
+    succeeds or fails :could_overflow
+  } else {
+    fails :bad_number(number) and identical(number, width)
+  }
+
   claim if succeeds { @has(result.lower) and @has(result.upper) }
   claim if succeeds {
     @reach(result.lower) == furthest and @reach(result.upper) == furthest
