@@ -100,12 +100,12 @@ For every network and every run of readings (proved.stet has the laws):
 Two parts of the formulas are proved too: an exponential weight is 2 / (n + 1) to 15 digits at every period, and values leave a window in the order that they came, only once it's full. The proofs stop there, since the prover can't follow an exact sum.
 
 ## What's checked at run time
-- Each value of an average or a deviation is checked to be finite, and is held to its line's reach, which rounding could pass by a last digit. A bug that made one infinite or NaN would panic in `feed`, before the network changed.
+- Each value of an average or a deviation is held to its line's reach, which rounding could pass by a last digit. A bug that made one NaN, or more than twice that reach, would panic in `feed`, before the network changed.
 - A line or a watch is one that its plan has given out. That's judged by its place and by a 64-bit hash of how it was made.
 - A period is at least 1, and no count overflows.
 
 ## What's only tested
-That each line's value is what its formula says, and that the check for a finite value never fails.
+That each line's value is what its formula says, and that the first of those checks never fails.
 
 tests/accuracy.tests compares the averages and the deviation with exact arithmetic, at every power of 2 from 5e-324 to 2e139. It uses steady runs, values that differ only in their last digits, noise, climbs, spikes and mixed sizes. At some of those sizes it tries periods of up to 1,100. It allows these errors, where a *last place* is the gap between neighboring F64s:
 

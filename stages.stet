@@ -108,9 +108,10 @@ fn Stage.value(self, reading: F64, earlier: [F64?]) -> F64? {
 }
 
 // On paper a smoother stays within its source's reach, but a deviation can round to just past it.
-// The prover can't see into an ExactSum, so that the value is finite is checked here.
+// The prover can't see into an ExactSum, so the value is checked here. One that's NaN or far out
+// can only come from a bug, which clamping would hide.
 fn confine(value: F64, reach: F64) -> F64 {
-  if not value.is_finite() { panic("a smoother of finite values gives a finite one") }
+  if not (value.abs() <= 2.0 * reach) { panic("only rounding takes a smoother past its reach") }
   value.clamp(-reach, reach)
 }
 

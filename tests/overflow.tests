@@ -126,3 +126,18 @@ test "rounding can't take a deviation past its source's reach" {
       and value <= -low
   }
 }
+
+test "averages and deviations keep to a reach that's 0, or only a few of the least F64s" {
+  var plan = Plan()
+  size = each(0.0, 5e-324, 1e-323, 1.5e-323, 1e-320)
+  unit = reaching(edit plan, 1.0)
+  source = plan.scaled(unit, size)
+  lines = smoothed(edit plan, source, each(1..=7))
+  var network = Network(plan)
+  for sign in series(:noise, 0, 1_000, 1) {
+    report = network.feed(F64(1e100).copysign(sign), :final)
+    for line in lines {
+      if report.value(line) is some(value) { expect value.abs() <= size }
+    }
+  }
+}
