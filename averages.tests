@@ -16,6 +16,12 @@ test "an average of an average waits for the first to warm up" {
   expect shown(plan, second, readings) == [none, none, none, 4.0, 7.0]
 }
 
+test "each link in a long chain of averages adds its own wait and lag" {
+  var plan = Plan(), line = plan.readings()
+  for _ in 0..500 { line = plan.simple(line, 2) }
+  expect shown(plan, line, List.filled_by(502, at => F64(at)))[499..] == [none, 250.0, 251.0]
+}
+
 test "the newest reading can be revised until it's final" {
   var plan = Plan()
   mean = plan.simple(plan.readings(), 2)

@@ -137,3 +137,17 @@ test "sums, differences, scaled lines and bands are plain F64 arithmetic at ever
     }
   }
 }
+
+test "a constant, a factor or a width of any size is used as it was given" {
+  for size in least_size..=331 {
+    number = series(:noise, size, 1, size)[0]
+    var plan = Plan()
+    three = plan.constant(3.0)
+    bands = plan.bands(plan.readings(), three, number)
+    lines = [plan.constant(number), plan.scaled(three, number), bands.lower, bands.upper]
+    var network = Network(plan)
+    report = network.feed(0.0, :final)
+    expect lines.filter_map(line => report.value(line))
+      == [number, 3.0 * number, -3.0 * number.abs(), 3.0 * number.abs()]
+  }
+}
