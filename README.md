@@ -84,7 +84,17 @@ A line's reach is how far from 0 it could get, with each of its inputs at their 
 
 `feed` fails with `BadReading` if the reading is NaN or beyond ±1e100. Lines that touch and turn back haven't crossed, and nor have lines that part for the first time.
 
-A reading takes about 0.25 µs a line or less, whatever the periods. Sums are kept exactly, so simple and weighted averages and deviations don't drift, and forget a spike entirely once it leaves their window. Exponential and adaptive averages carry extra digits, so they get all the way to a figure that has stopped moving. Each line's value is still rounded to an F64, so two long chains that are equal on paper may differ in their last digits, and cross.
+Whatever the periods, a reading takes about 0.3 µs or less for each average and 0.5 µs for each deviation, or up to 1 µs for values below 1e-308. Sums are kept exactly, so simple and weighted averages and deviations don't drift, and forget a spike entirely once it leaves their window. Exponential and adaptive averages carry extra digits, so they get all the way to a figure that has stopped moving.
+
+### Lines that are level on paper
+A watch compares the values that are shown, and any gap counts. Readings and lines are rounded to F64s, so two lines that are level on paper can differ in their last digits, and cross again and again. On a price that climbs from 100 by a cent at a time, the MACD above crosses its signal line at about every second reading. If that would raise an alert, watch thin bands around the other line instead:
+
+```stet
+margin = plan.bands(signal, price, 1e-12)
+rises = plan.watch(macd, margin.upper)  // Act on :up.
+falls = plan.watch(macd, margin.lower)  // Act on :down.
+```
+Those are two watches, so two rises can come with no fall between them.
 
 ## What's proved
 For every network and every run of readings (proved.stet has the laws):
@@ -97,7 +107,7 @@ For every network and every run of readings (proved.stet has the laws):
 - A network and its reports take every line and watch that the plan had when it started.
 - Every value in a report is a number within ±1e140, and so never infinite or NaN. For sums, differences, scaled lines and bands, that's proved from their arithmetic. For averages and deviations, it rests on the first check below.
 
-Two parts of the formulas are proved too: an exponential weight is 2 / (n + 1) to 15 digits at every period, and values leave a window in the order that they came, only once it's full. The proofs stop there, since the prover can't follow an exact sum.
+Two parts of the formulas are proved too: an exponential weight is 2 / (n + 1) to 15 digits at every period, and values leave a window in the order that they came, only once it's full. That the averages use those parts rightly is only tested, since the prover can't follow an exact sum.
 
 ## What's checked at run time
 - Each value of an average or a deviation is held to its line's reach, which rounding could pass by a last digit. A bug that made one NaN, or more than twice that reach, would panic in `feed`, before the network changed.
@@ -105,7 +115,7 @@ Two parts of the formulas are proved too: an exponential weight is 2 / (n + 1) t
 - A period is at least 1, and no count overflows.
 
 ## What's only tested
-That each line's value is what its formula says, and that the first of those checks never fails.
+That each line is worked out from the inputs that it was given, by its formula; that the first of those checks never fails; and that the second tells different lines apart.
 
 tests/accuracy.tests compares the averages and the deviation with exact arithmetic, at every power of 2 from 5e-324 to 2e139. It uses steady runs, values that differ only in their last digits, noise, climbs, spikes and mixed sizes. At some of those sizes it tries periods of up to 1,100. It allows these errors, where a *last place* is the gap between neighboring F64s:
 

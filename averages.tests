@@ -222,3 +222,19 @@ test "rounding makes up no crossing when a climb levels off" (tenths: u8) {
   readings = List.filled_by(60, i => 0.1 * F64(Int(tenths) + min(i, 20)))
   expect crossed(plan, watch, readings).all(crossing => crossing is none)
 }
+
+test "thin bands tell a turn from rounding, where two lines are level on paper" {
+  var plan = Plan()
+  price = plan.readings()
+  macd = plan.difference(plan.exponential(price, 12), plan.exponential(price, 26))
+  signal = plan.exponential(macd, 9)
+  margin = plan.bands(signal, price, 1e-12)
+  rises = plan.watch(macd, margin.upper)
+  falls = plan.watch(macd, margin.lower)
+
+  // The price climbs by a cent at a time, and then stops.
+  readings = List.filled_by(5_001, at => F64(10_000 + min(at, 4_999)) / 100.0)
+  expect crossed(plan, rises, readings).all(crossing => crossing is none)
+  fallen = crossed(plan, falls, readings)
+  expect fallen[..5_000].all(crossing => crossing is none) and fallen[5_000] == :down
+}
