@@ -1,19 +1,20 @@
 # Notes
 
 ## Open questions
-- **Should a gap that's only rounding count as a crossing?** SPEC.md gives no tolerance, so any gap counts. On a price that climbs from 100 by a cent at a time, README.md's MACD and its signal line are level on paper, but cross 2,705 times in 5,000 readings, by about 1e-14. The alternative is a margin on each watch, which a line has to pass to have crossed. Crossings would still alternate, but a real one within the margin would be late or missed, and the right margin depends on the size of the readings. README.md shows a way around it with bands.
-- **Does a provisional reading report a crossing?** SPEC.md wants crossings to alternate, and a provisional one can be taken back or repeated. So only a final reading reports a crossing. A provisional reading shows the one that it would make as *pending*.
-- **Which adaptive average?** SPEC.md names none. It's Kaufman's (KAMA).
-- **May a reading be any F64?** SPEC.md gives no range, but one huge reading would turn sums and squares infinite, and could do so long after it was accepted. So a reading beyond ±1e100 is refused, as are NaN and the infinities.
+None.
 
 ## Rules that must always hold
 1. Revisions leave no trace: any number of provisional readings followed by a final one leaves exactly the state that the final one alone would.
 2. No line shows a value before its inputs have warmed up, and every line shows one from the very reading that its warm-up names.
-3. Upward and downward crossings alternate. They follow the values that are shown: none is reported unless those change order, and no such change is missed.
-4. A provisional reading shows the values that it would show if it were final.
-5. A reading that's refused changes nothing, and one that's accepted never makes a line infinite or NaN.
-6. Each average is what its formula says, however long it has run. A steady figure averages to exactly itself, and a spike that has left a window leaves nothing behind.
-7. A line or a watch never reads a different one, whichever plan, network or report it's used with.
+3. Upward and downward crossings alternate, whatever a watch's margin does. A watch reports every crossing that these rules give from the values shown, and no other:
+   - It ignores every reading until both lines and its margin have warmed up.
+   - From then on, the first final reading at which the lines differ at all sets the watched line's side, even within the margin. That's no crossing, and after it only a crossing changes the side.
+   - The gap is the watched line minus the other, as a difference line would show it. A line that's below crosses up when the gap is more than the margin, and one that's above crosses down when it's less than minus the margin. A gap of exactly the margin isn't enough.
+   - The margin is any line of the plan, taken at the same reading and without its sign. With no margin any gap counts, just as with the constant 0.
+4. Only a final reading reports a crossing. A provisional reading shows the values that it would show if it were final, and has the crossing that it would make as pending.
+5. A reading beyond ±1e100 is refused, as are NaN and the infinities. One that's refused changes nothing, and one that's accepted never makes a line infinite or NaN.
+6. Each average is what its formula says, however long it has run, and the adaptive one's is Kaufman's. A steady figure averages to exactly itself, and a spike that has left a window leaves nothing behind.
+7. A line or a watch never reads a different one, whichever plan, network or report it's used with. That goes for a line that's given as a margin, and watches that differ only in their margins are different watches.
 
 ## Other rules
 - An adaptive average starts from the source's value just before its own first one.
