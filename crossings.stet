@@ -2,12 +2,14 @@
 
 pub type Direction = up | down
 
-// Watches two stages, which it names by their places. `side` is `:up` if `line` was above `other`
-// at the last final reading where they differed, and none if there hasn't been one.
-pub data Watcher { line: Size, other: Size, side: Direction? = none }
+// Watches two stages, and may take a margin from a third. It names them by their places. `side` is
+// `:up` if `line` counts as above `other`, and none until they've parted at a final reading.
+pub data Watcher { line: Size, other: Size, margin: Size?, side: Direction? = none }
 
 pub spec fn Watcher.is_within(self, stage_count: Int) -> Bool {
-  @line < stage_count and @other < stage_count
+  @line < stage_count
+    and @other < stage_count
+    and if @margin is some(margin) { margin < stage_count }
 }
 
 // Returns the crossing that these values would make. Lines that are level haven't crossed yet, and
@@ -27,10 +29,14 @@ pub fn Watcher.after(self, values: [F64?]) -> Watcher {
   Watcher { ..self, side: @side_at(values) else @side }
 }
 
+// Returns the side that these values put the line on, or none if they leave it where it was.
 fn Watcher.side_at(self, values: [F64?]) -> Direction? {
   proved require @is_within(values.size)
 
-  line = try values[@line]
-  other = try values[@other]
-  if line > other { :up } else if line < other { :down } else { none }
+  gap = (try values[@line]) - (try values[@other])
+  margin = if @margin is some(at) { (try values[at]).abs() } else { 0.0 }
+
+  // Any gap sets the first side, so that a figure that starts just under a threshold can cross it.
+  needed = if @side is none { 0.0 } else { margin }
+  if gap > needed { :up } else if gap < -needed { :down } else { none }
 }

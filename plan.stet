@@ -263,13 +263,18 @@ pub fn Plan.bands(edit self, middle: Line, spread: Line, width: F64) -> Bands fa
 
 // Asks for the crossings of two lines. `:up` means that `line` has gone from below `other` to above
 // it. A line that only touches the other and turns back hasn't crossed it.
-pub fn Plan.watch(edit self, line: Line, other: Line) -> Watch {
+//
+// With a margin, the line has crossed only once it's past the other by more than the margin's value
+// at that reading, whose sign is ignored. The watch then waits for the margin to warm up too.
+pub fn Plan.watch(edit self, line: Line, other: Line, margin: Line? = none) -> Watch {
   require @has(line), @has(other)
+  require if margin is some(given) { @has(given) }
 
   claim @has_watch(result) and @watches(result, line, other)
 
-  @watchers.push(Watcher { line: line.index, other: other.index })
-  @handles.add_watch("{line.fingerprint} against {other.fingerprint}")
+  @watchers.push(Watcher { line: line.index, other: other.index, margin: margin?.index })
+  by_margin = margin.map(given => " by {given.fingerprint}") else ""
+  @handles.add_watch("{line.fingerprint} against {other.fingerprint}{by_margin}")
 }
 
 internal fn Plan.has(self, line: Line) -> Bool { @handles.has(line) }

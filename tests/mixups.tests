@@ -28,6 +28,38 @@ test "a watch from a copy of a plan doesn't report a rise as a fall" {
   expect tasks.isolated(() => report.crossing(over_limit)) fails tasks.StopReport { .. }
 }
 
+// Returns a plan that watches the readings against 10, with the constant 1, 2 or neither as margin.
+fn threshold_plan(margin: Int?) -> (Plan, Watch) {
+  var plan = Plan()
+  ten = plan.constant(10.0)
+  margins = [plan.constant(1.0), plan.constant(2.0)]
+  watch = plan.watch(plan.readings(), ten, margin.map(size => margins[size - 1]))
+  (plan, watch)
+}
+
+test "watches that differ only in their margins are different watches" {
+  sim.allow_panics(2)
+  (_, watch) = threshold_plan(1)
+  (plan, own_watch) = threshold_plan(each(2, none))
+  var network = Network(plan)
+  report = network.feed(8.0, :final)
+  expect watch != own_watch and report.crossing(own_watch) is none
+  expect tasks.isolated(() => report.crossing(watch)) fails tasks.StopReport { .. }
+  expect tasks.isolated(() => report.pending_crossing(watch)) fails tasks.StopReport { .. }
+}
+
+test "a margin from another plan is refused, whether or not this one has a line in its place" {
+  sim.allow_panics(1)
+  var other = Plan()
+  margins = [other.constant(1.0), other.constant(2.0)]
+  margin = margins[each(0..2)]
+  expect tasks.isolated(() => {
+    var plan = Plan()
+    ten = plan.constant(10.0)
+    plan.watch(plan.readings(), ten, margin)
+  }) fails tasks.StopReport { .. }
+}
+
 const variant_count = 28
 
 // Each of these lines differs from some other in just one thing: its kind, an input or a number.
@@ -73,7 +105,11 @@ fn sample(variant: Int) -> Sample {
   mean = plan.simple(plan.readings(), 2)
   line = add_variant(edit plan, variant, plan.readings(), mean)
   lines: List<Line> = [mean, line, plan.simple(line, 2)]
-  watches: List<Watch> = [plan.watch(line, mean), plan.watch(mean, line)]
+  watches: List<Watch> = [
+    plan.watch(line, mean),
+    plan.watch(mean, line),
+    plan.watch(plan.readings(), mean, margin: line),
+  ]
   Sample { plan, lines, watches }
 }
 

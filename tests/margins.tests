@@ -1,0 +1,90 @@
+// Watches that have a margin.
+import averages { Direction, Line, Network, Plan, Watch }
+
+// Feeds the readings as final to a new network, and returns each crossing with the number of its
+// reading, counting from 1.
+fn crossings(plan: Plan, watch: Watch, readings: [F64]) -> List<(Int, Direction)> {
+  var network = Network(plan), found = List<(Int, Direction)>()
+  for at, reading in readings {
+    report = network.feed(reading, :final)
+    if report.crossing(watch) is some(direction) { found.push((at + 1, direction)) }
+  }
+
+  found
+}
+
+fn watch_ten(edit plan: Plan, margin: Line?) -> Watch {
+  ten = plan.constant(10.0)
+  plan.watch(plan.readings(), ten, margin)
+}
+
+// Returns where the readings cross 10, with a constant margin or none.
+fn crossings_of_ten(margin: F64?, readings: [F64]) -> List<(Int, Direction)> {
+  var plan = Plan()
+  line = margin.map(value => plan.constant(value))
+  watch = watch_ten(edit plan, line)
+  crossings(plan, watch, readings)
+}
+
+test "a margin tells a turn from rounding, where two lines are level on paper" {
+  var plan = Plan()
+  price = plan.readings()
+  macd = plan.difference(plan.exponential(price, 12), plan.exponential(price, 26))
+  signal = plan.exponential(macd, 9)
+  turns = plan.watch(macd, signal, margin: plan.scaled(price, 1e-12))
+  plain = plan.watch(macd, signal)
+
+  climb = List.filled_by(5_000, at => F64(10_000 + at) / 100.0)
+  expect crossings(plan, turns, climb) == []
+  expect crossings(plan, plain, climb).size == 2_705
+  expect crossings(plan, turns, climb + [149.99, 151.0]) == [(5_001, :down), (5_002, :up)]
+}
+
+test "a line has to pass the margin and not just reach it, whatever the margin's sign" {
+  readings = [8.0, 11.0, 9.0, 11.5, 9.5, 12.0, 9.0, 8.5]
+  expect crossings_of_ten(each(1.0, -1.0), readings) == [(4, :up), (8, :down)]
+}
+
+test "with a margin of 0, as with none, any gap counts" {
+  readings = [8.0, 11.0, 9.0, 11.5, 9.5, 12.0, 9.0, 8.5]
+  expect crossings_of_ten(each(0.0, -0.0, none), readings)
+    == [(2, :up), (3, :down), (4, :up), (5, :down), (6, :up), (7, :down)]
+}
+
+test "the first gap sets the side even within the margin, and later ones there don't move it" {
+  expect crossings_of_ten(1.0, [10.0, 9.5, 10.5, 12.0, 8.0]) == [(4, :up), (5, :down)]
+  expect crossings_of_ten(1.0, [10.0, 10.5, 9.5, 8.0, 12.0]) == [(4, :down), (5, :up)]
+  expect crossings_of_ten(1.0, [10.0, 10.5, 9.5, 12.0]) == []
+}
+
+test "a watch ignores every reading until its margin has warmed up" {
+  var plan = Plan()
+  margin = plan.simple(plan.constant(1.0), 3)
+  watch = watch_ten(edit plan, margin)
+  expect crossings(plan, watch, [12.0, 12.0, 8.0, 12.0]) == [(4, :up)]
+}
+
+test "the margin is taken at the same reading, so a line can cross as it shrinks" {
+  var plan = Plan()
+  margin = plan.deviation(plan.readings(), 2)
+  watch = watch_ten(edit plan, margin)
+  readings = [4.0, 4.0, 12.0, 12.0]
+  var network = Network(plan)
+  margins = readings.map(reading => network.feed(reading, :final).value(margin))
+  expect margins == [none, 0.0, 4.0, 0.0]
+  expect crossings(plan, watch, readings) == [(4, :up)]
+}
+
+test "a provisional reading has a crossing pending only past the margin, and moves no side" {
+  var plan = Plan()
+  margin = plan.constant(1.0)
+  watch = watch_ten(edit plan, margin)
+  var network = Network(plan)
+  network.feed(8.0, :final)
+  guess = network.feed(12.0, :provisional)
+  expect guess.pending_crossing(watch) == :up and guess.crossing(watch) is none
+  expect network.feed(10.5, :provisional).pending_crossing(watch) is none
+  expect network.feed(10.5, :final).crossing(watch) is none
+  expect network.feed(8.0, :final).crossing(watch) is none
+  expect network.feed(12.0, :final).crossing(watch) == :up
+}
