@@ -88,3 +88,39 @@ test "a provisional reading has a crossing pending only past the margin, and mov
   expect network.feed(8.0, :final).crossing(watch) is none
   expect network.feed(12.0, :final).crossing(watch) == :up
 }
+
+test "a provisional reading doesn't set the first side" {
+  var plan = Plan()
+  margin = plan.constant(1.0)
+  watch = watch_ten(edit plan, margin)
+  var network = Network(plan)
+  expect network.feed(9.5, :provisional).pending_crossing(watch) is none
+  expect network.feed(12.0, :final).crossing(watch) is none
+}
+
+test "the gap is rounded as a difference is, and not as a band is" {
+  // 10 + 0.3 rounds to 10.3, but 10.3 - 10 is a little more than 0.3. The same goes for 9.7.
+  expect crossings_of_ten(0.3, [8.0, 10.3, 9.7]) == [(2, :up), (3, :down)]
+
+  // On paper the second gap is past the margin, but it rounds to -10.
+  expect crossings_of_ten(10.0, [11.0, -1e-20, -1e-14]) == [(3, :down)]
+}
+
+test "a margin works at the smallest and the largest sizes that a line can have" {
+  (size, factor) = each((5e-324, 1.0), (9e99, F64(1.0).ldexp(132)))
+  var plan = Plan()
+  line = plan.scaled(plan.readings(), factor)
+  margin = plan.scaled(plan.constant(size), factor)
+  watch = plan.watch(line, plan.constant(0.0), margin)
+  next = F64.from_bits(size.bits() + 1)
+  expect crossings(plan, watch, [-size, size, next, -size, -next]) == [(3, :up), (5, :down)]
+}
+
+test "two lines can be watched even if their gap is too large to be a line" {
+  var plan = Plan()
+  line = plan.scaled(plan.readings(), 9e39)
+  opposite = plan.scaled(line, -1.0)
+  expect plan.difference(line, opposite) fails :could_overflow
+  watch = plan.watch(line, opposite, margin: each(line, none))
+  expect crossings(plan, watch, [-1e100, 1e100, -1e100]) == [(2, :up), (3, :down)]
+}

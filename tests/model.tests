@@ -2,7 +2,7 @@
 //
 // Each line is checked against what its inputs really showed. That keeps the tolerance tight,
 // where a long chain would otherwise magnify the model's own rounding.
-import averages { Direction, Line, Network, Plan, Report }
+import averages { Direction, Line, Network, Plan, Report, Watch }
 import random
 
 type Period = Int where 1 <= it <= 6
@@ -175,6 +175,45 @@ test "crossings are the changes of sign in the gap between two lines" (
   }
 }
 
+// Returns the crossing at each final reading, given the lines that show a watch's gap and margin.
+fn crossings_past(reports: [Report], gaps: Line, margins: Line) -> List<Direction?> {
+  var crossings = List<Direction?>.filled(reports.size, none), side: Direction? = none
+  for at, report in reports {
+    gap = report.value(gaps) else continue
+    margin = report.value(margins) else continue
+    if side == :down and gap > margin.abs() { crossings[at] = :up }
+    if side == :up and gap < -margin.abs() { crossings[at] = :down }
+    if side is none and gap != 0.0 {
+      side = if gap > 0.0 { :up } else { :down }
+    }
+
+    side = crossings[at] else side
+  }
+
+  crossings
+}
+
+test "any line can be a margin, and its watch follows the rules and alternates" (
+  recipes: Recipes,
+  seed: u32,
+) {
+  var plan = Plan(), watched = List<(Watch, Line, Line)>()
+  stages = build(edit plan, recipes)
+  for stage in stages {
+    gap = plan.difference(stage.line, stage.right)
+    for margin in stages.map(built => built.line) + [plan.readings(), gap] {
+      watched.push((plan.watch(stage.line, stage.right, margin), gap, margin))
+    }
+  }
+
+  reports = run(plan, readings_from(seed))
+  for (watch, gap, margin) in watched {
+    expect reports.map(report => report.crossing(watch)) == crossings_past(reports, gap, margin)
+    reported = reports.filter_map(report => report.crossing(watch))
+    for at in 1..reported.size { expect reported[at] != reported[at - 1] }
+  }
+}
+
 type Reading = F64 where -1e100 <= it <= 1e100
 
 test "revisions leave no trace, and the last one shows what the final reading will" (
@@ -185,6 +224,7 @@ test "revisions leave no trace, and the last one shows what the final reading wi
   var plan = Plan()
   stages = build(edit plan, recipes)
   watches = stages.map(stage => plan.watch(stage.line, stage.right))
+    + stages.map(stage => plan.watch(stage.left, stage.right, margin: stage.line))
   readings = readings_from(seed)
   var revised = Network(plan)
   for at, plain in run(plan, readings) {
