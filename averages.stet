@@ -170,26 +170,29 @@ pub fn Report.pending_crossing(self, watch: Watch) -> Direction? {
 
 internal spec fn Plan.has_watch(self, watch: Watch) -> Bool { @handles.has_watch(watch) }
 
-// Whether the plan has this watch, on these lines.
-internal spec fn Plan.watches(self, watch: Watch, line: Line, other: Line) -> Bool {
+// Whether the plan has this watch, on these lines and with this margin.
+internal spec fn Plan.watches(self, watch: Watch, line: Line, other: Line, margin: Line?) -> Bool {
   watch.index < @watchers.size
     and @watchers[watch.index].line == line.index
     and @watchers[watch.index].other == other.index
+    and @watchers[watch.index].margin == margin?.index
 }
 
-// Which side of the other line the watched one was last seen on.
+// Which side of the other line the watched one counts as being on.
 internal spec fn Network.side(self, watch: Watch) -> Direction? { @watchers.get(watch.index)?.side }
 
-// Whether the network has this watch, on these lines, and last saw the first on this side.
+// Whether the network has this watch, on these lines, with this margin and at this side.
 internal spec fn Network.is_watching(
   self,
   watch: Watch,
   line: Line,
   other: Line,
+  margin: Line?,
   side: Direction?,
 ) -> Bool {
   watch.index < @watchers.size
     and @watchers[watch.index].line == line.index
     and @watchers[watch.index].other == other.index
+    and @watchers[watch.index].margin == margin?.index
     and @watchers[watch.index].side == side
 }

@@ -14,7 +14,7 @@ pub type Plan { stages: List<Stage>, watchers: List<Watcher> = [], handles: Hand
   claim every pub method {
     if fails { identical(self, old self) }
   }
-  // A watch stays on its lines.
+  // A watch keeps its lines and its margin.
   claim every pub method {
     @watchers.size >= old @watchers.size
       and every at, watcher in old @watchers { @watchers[at] == watcher }
@@ -270,7 +270,7 @@ pub fn Plan.watch(edit self, line: Line, other: Line, margin: Line? = none) -> W
   require @has(line), @has(other)
   require if margin is some(given) { @has(given) }
 
-  claim @has_watch(result) and @watches(result, line, other)
+  claim @has_watch(result) and @watches(result, line, other, margin)
 
   @watchers.push(Watcher { line: line.index, other: other.index, margin: margin?.index })
   by_margin = margin.map(given => " by {given.fingerprint}") else ""

@@ -96,7 +96,7 @@ pub fn crossings_alternate(
   reported
 }
 
-// No crossing is made up or missed. One is reported exactly when a final reading shows the two
+// With no margin, any gap counts. A crossing is reported exactly when a final reading shows the two
 // lines in the opposite order from the last final reading at which they differed.
 pub fn crossings_match_values(
   plan: Plan,
@@ -105,13 +105,13 @@ pub fn crossings_match_values(
   other: Line,
   inputs: [Input],
 ) -> Bool {
-  proved require plan.watches(watch, line, other)
+  proved require plan.watches(watch, line, other, none)
 
   claim result
 
   var network = Network(plan), side: Direction? = none
   for input in inputs {
-    invariant network.is_watching(watch, line, other, side)
+    invariant network.is_watching(watch, line, other, none, side)
 
     report = network.feed(input.reading, input.mark) catch _ { continue }
     var wanted: Direction? = none
@@ -122,6 +122,96 @@ pub fn crossings_match_values(
     }
 
     if report.crossing(watch) != wanted { return false }
+  }
+
+  true
+}
+
+// With a margin, readings are ignored until all three lines have values. Then the first final one
+// at which the two differ sets the side. After that, a crossing is reported exactly when the gap is
+// past the margin on the opposite side, and nothing else changes the side.
+pub fn crossings_pass_the_margin(
+  plan: Plan,
+  watch: Watch,
+  line: Line,
+  other: Line,
+  margin: Line,
+  inputs: [Input],
+) -> Bool {
+  proved require plan.watches(watch, line, other, margin)
+
+  claim result
+
+  var network = Network(plan), side: Direction? = none
+  for input in inputs {
+    invariant network.is_watching(watch, line, other, margin, side)
+
+    report = network.feed(input.reading, input.mark) catch _ { continue }
+    var wanted: Direction? = none
+    if input.mark is :final
+        and report.value(line) is some(a)
+        and report.value(other) is some(b)
+        and report.value(margin) is some(size) {
+      if side == :down and a - b > size.abs() { wanted = :up }
+      if side == :up and a - b < -size.abs() { wanted = :down }
+      if side is none and a != b {
+        side = if a > b { :up } else { :down }
+      }
+
+      side = wanted else side
+    }
+
+    if report.crossing(watch) != wanted { return false }
+  }
+
+  true
+}
+
+// Whatever a margin does, nobody is told that a line has risen past another, or may have, unless
+// the same report shows it above. The same goes for a fall.
+pub fn alerts_are_never_backward(
+  take network: Network,
+  watch: Watch,
+  line: Line,
+  other: Line,
+  margin: Line?,
+  input: Input,
+) -> Bool {
+  proved require network.is_watching(watch, line, other, margin, network.side(watch))
+
+  claim if succeeds { result }
+
+  report = network.feed(input.reading, input.mark)
+  alert = report.crossing(watch) else report.pending_crossing(watch) else return true
+  a = report.value(line) else return false
+  b = report.value(other) else return false
+  if alert is :up { a > b } else { a < b }
+}
+
+// A margin that has shown 0 at every reading has given the same crossings as none, pending or not.
+pub fn a_zero_margin_is_none(
+  plan: Plan,
+  plain: Watch,
+  with_margin: Watch,
+  line: Line,
+  other: Line,
+  margin: Line,
+  inputs: [Input],
+) -> Bool {
+  proved require plan.watches(plain, line, other, none)
+  proved require plan.watches(with_margin, line, other, margin)
+
+  claim result
+
+  var network = Network(plan)
+  for input in inputs {
+    invariant network.is_watching(plain, line, other, none, network.side(plain))
+    invariant network.is_watching(with_margin, line, other, margin, network.side(plain))
+
+    report = network.feed(input.reading, input.mark) catch _ { continue }
+    if report.value(margin) != 0.0 { return true }
+    if report.crossing(with_margin) != report.crossing(plain) { return false }
+    if report.pending_crossing(with_margin) != report.pending_crossing(plain) { return false }
   }
 
   true
