@@ -49,7 +49,7 @@ Each of these calls on a `Plan` returns a `Line`, which can be the input of any 
 | `scaled(source, factor)` | The source times a number | w |
 | `bands(middle, spread, width)` | Two lines, `.lower` and `.upper`, each the size of width × spread from the middle | w |
 
-`plan.warm_up(line)` returns a warm-up, and `plan.watch(line, other)` asks for a pair's crossings. Familiar indicators take a few lines:
+`plan.warm_up(line)` returns a warm-up, and `plan.watch(line, other)` asks for a pair's crossings. To ignore small gaps, give the watch a [margin](#margins). Familiar indicators take a few lines:
 
 ```stet
 price = plan.readings()
@@ -86,22 +86,27 @@ A line's reach is how far from 0 it could get, with each of its inputs at their 
 
 Whatever the periods, a reading takes about 0.3 µs or less for each average and 0.5 µs for each deviation, or up to 1 µs for values below 1e-308. Sums are kept exactly, so simple and weighted averages and deviations don't drift, and forget a spike entirely once it leaves their window. Exponential and adaptive averages carry extra digits, so they get all the way to a figure that has stopped moving.
 
-### Lines that are level on paper
-A watch compares the values that are shown, and any gap counts. Readings and lines are rounded to F64s, so two lines that are level on paper can differ in their last digits, and cross again and again. On a price that climbs from 100 by a cent at a time, the MACD above crosses its signal line at about every second reading. If that would raise an alert, watch thin bands around the other line instead:
+### Margins
+A watch compares the values that are shown, and unless it has a margin, any gap counts. Readings and lines are rounded to F64s, so two lines that are level on paper can differ in their last digits, and cross again and again. On a price that climbs from 100 by a cent at a time, the MACD above crosses its signal line 2,705 times in 5,000 readings. With this margin, it doesn't cross at all:
 
 ```stet
-margin = plan.bands(signal, price, 1e-12)
-rises = plan.watch(macd, margin.upper)  // Act on :up.
-falls = plan.watch(macd, margin.lower)  // Act on :down.
+turns = plan.watch(macd, signal, margin: plan.scaled(price, 1e-12))
 ```
-Those are two watches, so two rises can come with no fall between them.
+A margin is any line of the plan, such as a constant, a share of the price or a deviation. Its value at the same reading is used, and its sign is ignored.
+- The watch ignores every reading until both lines and the margin have warmed up.
+- From then on, the first final reading at which the lines differ at all sets the *side* that the watched line is on, even within the margin. That's no crossing, and after it only a crossing changes the side.
+- The *gap* is the watched line minus the other, as a difference line would show it. A line whose side is below crosses up when the gap is more than the margin, and one whose side is above crosses down when it's less than minus the margin. A gap of exactly the margin isn't enough.
+
+**A real crossing is reported only once it passes the margin, and never if it doesn't.** So choose the smallest margin that covers the gaps that you don't care about. And if two lines start out level on paper, rounding may set their first side. Their first real move is then a crossing only if it goes the other way.
 
 ## What's proved
 For every network and every run of readings (proved.stet has the laws):
 - Any number of provisional readings followed by a final one leaves exactly the state, and gives exactly the report, that the final one alone would.
 - A provisional reading shows the values that it would if it were final, and has that reading's crossings as pending.
 - Warm-ups are as in the table, so none is shorter than an input's. A line has no value before its warm-up, and has one at every reading from then on.
-- Upward and downward crossings alternate. One is reported exactly when a final reading shows the lines in the opposite order from the last final reading at which they differed.
+- Upward and downward crossings alternate, whatever a margin does. A report that has an upward one, even pending, shows the line above the other, and one that has a downward one shows it below.
+- With no margin, a crossing is reported exactly when a final reading shows the lines in the opposite order from the last final reading at which they differed.
+- With a margin, a watch reports every crossing that the rules above give from the values shown, and no other. A margin that shows 0 at every reading gives the same crossings as none.
 - A reading is refused exactly when it's NaN or beyond ±1e100. A refused reading changes no network, and a refused line changes no plan.
 - A plan refuses a line for the reasons above and no others, and each reach is as described. The `PlanError` names a reason that applies, and a refusal that holds a number holds the one that was given.
 - A network and its reports take every line and watch that the plan had when it started.
@@ -126,6 +131,7 @@ tests/accuracy.tests compares the averages and the deviation with exact arithmet
 | Deviation | Under 2 last places. A steady figure's is exactly 0 |
 
 - test/long_run.stet runs 3.6 million readings at periods of 7 and 1,000,000, and expects exact values on a climb before and after a stretch of wild ones.
-- tests/model.tests compares generated networks, at short periods, with the textbook formulas.
-- tests/mixups.tests uses lines and watches with plans that differ from their own in one kind, input or number.
+- tests/model.tests compares generated networks, at short periods, with the textbook formulas, and tries each of their lines as a margin, against the gap that a difference line shows.
+- tests/margins.tests has examples of each rule for margins, the MACD's climb, and margins from 5e-324 to 5e139.
+- tests/mixups.tests uses lines and watches with plans that differ from their own in one kind, input, number or margin.
 - tests/overflow.tests takes each kind of line up to the limit of 1e140, and tries to pass it.

@@ -38,6 +38,9 @@ test "a margin tells a turn from rounding, where two lines are level on paper" {
   expect crossings(plan, turns, climb) == []
   expect crossings(plan, plain, climb).size == 2_705
   expect crossings(plan, turns, climb + [149.99, 151.0]) == [(5_001, :down), (5_002, :up)]
+
+  // Rounding set the first side to above, so a first real move upward is no crossing.
+  expect crossings(plan, turns, climb + [151.0]) == []
 }
 
 test "a line has to pass the margin and not just reach it, whatever the margin's sign" {
