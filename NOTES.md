@@ -5,8 +5,8 @@ None.
 
 ## Rules that must always hold
 1. Revisions leave no trace: any number of provisional readings followed by a final one leaves exactly the state that the final one alone would.
-2. No line shows a value before its inputs have warmed up, and every line shows one from the very reading that its warm-up names.
-3. Upward and downward crossings alternate, whatever a watch's margin does. A watch reports every crossing that these rules give from the values shown, and no other:
+2. No line, kept or new, shows a value before its inputs have warmed up, and each shows one from the very reading that its count of readings left names. In a network that was started afresh, that's its warm-up.
+3. Upward and downward crossings alternate, whatever a watch's margin does, and across any number of restores that keep the watch. A watch reports every crossing that these rules give from the values shown, and no other:
    - It ignores every reading until both lines and its margin have warmed up.
    - From then on, the first final reading at which the lines differ at all sets the watched line's side, even within the margin. That's no crossing, and after it only a crossing changes the side.
    - The gap is the watched line minus the other, as a difference line would show it. A line that's below crosses up when the gap is more than the margin, and one that's above crosses down when it's less than minus the margin. A gap of exactly the margin isn't enough.
@@ -15,9 +15,16 @@ None.
 5. A reading beyond ±1e100 is refused, as are NaN and the infinities. One that's refused changes nothing, and one that's accepted never makes a line infinite or NaN.
 6. Each average is what its formula says, however long it has run, and the adaptive one's is Kaufman's. A steady figure averages to exactly itself, and a spike that has left a window leaves nothing behind.
 7. A line or a watch never reads a different one, whichever plan, network or report it's used with. That goes for a line that's given as a margin, and watches that differ only in their margins are different watches.
+8. Saving and restoring leaves no trace on what's kept. On any later readings, provisional or final, every kept line and watch answers exactly as it would have without them, to the last bit.
+   - A line is kept if the saved network had one of the same kind, with the same numbers, from the same inputs in the same order, all the way back to the readings. A watch is kept if the saved network had one with the same line, other line and margin, or likewise none. Places and repeats in either plan don't matter.
+   - Any other line is new, and sees only what its inputs show after the restore. Any other watch is new, and has no side. Whatever the plan leaves out is forgotten.
+9. A save depends only on the plans and final readings that the network has had, and works on any machine. It takes at most 10 bytes for each value in a window, plus 1,000 for each line and watch.
+10. Bytes that aren't a save, or were cut short, added to or changed, are refused, and an unknown version is told apart from damage. Bytes forged to pass the checksum are refused, or give a network that never panics on a reading and never shows an infinite or NaN value. Restoring never panics, and takes time and memory in proportion to the save and the plan.
 
 ## Other rules
 - An adaptive average starts from the source's value just before its own first one.
 - If an adaptive average's source stood still for the whole period, it moves at its fast speed.
 - A network keeps the plan as it was when the network started. Lines that are added later are only in later networks.
 - Only the newest reading can be revised, and only until it's final.
+- To a restore, 0 and -0 are different numbers for a constant or a factor, since their lines differ in a bit. A band's width has no sign, so bands of width 2 and -2 are the same lines.
+- Bytes that don't begin with a save's first four are "not a save", even if they once were one.
