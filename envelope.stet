@@ -1,0 +1,49 @@
+// Wraps the body of a save, so that damage is noticed before any of the body is read.
+//
+//   4 bytes  the signature
+//   4 bytes  the CRC-32 of all that follows
+//   4 bytes  the version of the body's format
+//   8 bytes  the size of the body
+//            the body
+//
+// The numbers are little-endian. Every later version has to keep the first three fields, since only
+// a good checksum tells an unknown version from a damaged one.
+import crc { crc32 }
+
+const signature: u32 = 0x5356_41a7  // A byte that no UTF-8 text starts with, and "AVS".
+const current_version: u32 = 1
+
+const checksum_at = 4
+const version_at = 8
+const size_at = 12
+const body_at = 20
+
+// Why some bytes weren't restored.
+pub type RestoreError = not_a_save | damaged | unknown_version(Int)
+
+RestoreError is Shown {
+  fn text(self) -> Text {
+    match self {
+      :not_a_save => "these bytes aren't a saved network"
+      :damaged => "the save is damaged: it was cut short, added to or changed"
+      :unknown_version(version) =>
+        "the save's format is version {version}, but only version {current_version} is known"
+    }
+  }
+}
+
+pub fn seal(body: [u8]) -> List<u8> {
+  checked = concat([current_version.le_bytes(), u64(body.size).le_bytes(), body])
+  concat([signature.le_bytes(), crc32(0, checked).le_bytes(), checked])
+}
+
+// Returns the body that was sealed.
+pub fn open(save: [u8]) -> [u8] fails RestoreError {
+  if save.le32(0) != signature { fail :not_a_save }
+  version = save.le32(version_at) else fail :damaged
+  if save.le32(checksum_at) != crc32(0, save[version_at..]) { fail :damaged }
+  if version != current_version { fail :unknown_version(Int(version)) }
+  size = save.le64(size_at) else fail :damaged
+  if size != u64(save.size - body_at) { fail :damaged }
+  save[body_at..]
+}
