@@ -7,11 +7,14 @@ import ./rounding { blend }
 import ./window { Window }
 
 pub type Adaptive {
+  pub readonly period: Int,
+  pub readonly fast: Int,
+  pub readonly slow: Int,
   fast_weight: F64,
   slow_weight: F64,
-  earlier: Window,
+  pub readonly earlier: Window,
   path: ExactSum,  // The total length of the steps between the values in `earlier`.
-  previous: Level?,
+  pub readonly previous: Level?,
 }
 
 // It looks at `period` steps, and so at one value more than that.
@@ -19,6 +22,9 @@ pub fn Adaptive.new(period: Int, fast: Int, slow: Int) -> Adaptive {
   require period >= 1
 
   Adaptive {
+    period,
+    fast,
+    slow,
     fast_weight: newest_weight(fast),
     slow_weight: newest_weight(slow),
     earlier: Window(period),
@@ -51,6 +57,11 @@ pub fn Adaptive.keep(edit self, newest: F64) {
   if @earlier.push(newest) is some(leaving) and @earlier.first() is some(first) {
     @path.add(-distance(leaving, first))
   }
+}
+
+// Returns the average as it is once it has got to this level.
+pub fn Adaptive.running_at(take self, level: Level) -> Adaptive {
+  Adaptive { ..self, previous: level }
 }
 
 // This is rounded, so a straight path can come out a hair shorter than the distance between its

@@ -12,8 +12,8 @@ const magnifier = F64(1.0).ldexp(700)  // A power of 2 changes no digit.
 const least_plain = 1e-140
 
 pub type Deviation {
-  period: Int,
-  earlier: Window,
+  pub readonly period: Int,
+  pub readonly earlier: Window,
   large_count: Int,
   plain: Sums,
   magnified: Box<Sums>,  // This is seldom used, and would double the size of every stage.

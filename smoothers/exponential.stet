@@ -3,10 +3,10 @@
 import math { ExactSum }
 import ./level { Level }
 
-pub type Exponential { period: Int, phase: Phase }
+pub type Exponential { pub readonly period: Int, pub readonly phase: Phase }
 
-type Phase = starting(missing: Count, sum: ExactSum) | running(previous: Level)
-type Count = Int where it >= 0
+pub type Phase = starting(missing: Count, sum: ExactSum) | running(previous: Level)
+pub type Count = Int where it >= 0
 
 pub fn Exponential.new(period: Int) -> Exponential {
   require period >= 1
@@ -50,4 +50,22 @@ pub fn Exponential.keep(edit self, newest: F64) {
     missing -= 1
     sum.add(newest)
   }
+}
+
+// Returns the average as it is once it has got to this level.
+pub fn Exponential.running_at(self, level: Level) -> Exponential {
+  Exponential { period: @period, phase: :running(level) }
+}
+
+// Returns a new average as it is partway through its start, or none if no values within `reach`
+// could have added up to this sum.
+pub fn Exponential.starting_at(
+  self,
+  missing: Count,
+  take sum: ExactSum,
+  reach: F64,
+) -> Exponential? {
+  count = @missing() - missing
+  if count < 0 or not (sum.value().abs() <= F64(count) * reach) { return none }
+  Exponential { period: @period, phase: :starting(missing, sum) }
 }

@@ -5,7 +5,7 @@ import ./window { Window }
 
 // The window leaves out the newest value, which may still be revised. Its sum is exact, since a
 // running F64 would drift, and would never recover the digits that a spike had pushed out.
-pub type Simple { period: Int, earlier: Window, sum: ExactSum }
+pub type Simple { pub readonly period: Int, pub readonly earlier: Window, sum: ExactSum }
 
 pub fn Simple.new(period: Int) -> Simple {
   require period >= 1

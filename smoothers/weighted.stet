@@ -5,7 +5,12 @@ import ./window { Window }
 
 // When a value is kept, each weight falls by 1, so the weighted sum falls by the plain sum. That's
 // stored negated, since one ExactSum can be added to another but not subtracted.
-pub type Weighted { period: Int, earlier: Window, weighted_sum: ExactSum, negated_sum: ExactSum }
+pub type Weighted {
+  pub readonly period: Int,
+  pub readonly earlier: Window,
+  weighted_sum: ExactSum,
+  negated_sum: ExactSum,
+}
 
 pub fn Weighted.new(period: Int) -> Weighted {
   require period >= 1

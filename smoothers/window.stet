@@ -15,6 +15,8 @@ pub fn Window.first(self) -> F64? { @values.first() }
 
 pub fn Window.last(self) -> F64? { @values.last() }
 
+pub fn Window.list(self) -> List<F64> { @values.map(value => value) }
+
 // Adds a value, and returns the one that has to leave to make room for it.
 pub fn Window.push(edit self, newest: F64) -> F64? {
   claim @missing() == max((old self).missing() - 1, 0)
