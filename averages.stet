@@ -6,16 +6,19 @@ pub module
 
 must only panic explicitly
 
-part handles, plan
+part handles, plan, saves
 
+import bytes
 import xxh { xxh64 }
 import ./crossings { Watcher }
+import ./envelope
 import ./smoothers/adaptive { Adaptive }
 import ./smoothers/deviation { Deviation }
 import ./smoothers/exponential { Exponential }
 import ./smoothers/simple { Simple }
 import ./smoothers/smoother { Smoother }
 import ./smoothers/weighted { Weighted }
+import ./snapshot { Snapshot }
 import ./stages { Formula, Operation, Stage, in_step, keep, reaches_hold, values_at }
 
 // An F64 ends near 1e308. This leaves room to scale a reading, square it and add up a window of
@@ -46,9 +49,10 @@ pub type Network {
   watchers: List<Watcher>,
   handles: Frozen<Handles>,
   pub readonly final_count: Size,
+  age: Size,  // The final readings since it was started or restored. Warm-ups count from then.
 }
   claim @handles.lines.size == @stages.size and @handles.watches.size == @watchers.size
-  claim in_step(@stages, @final_count)
+  claim @age <= @final_count and in_step(@stages, @age)
   claim reaches_hold(@stages)
   claim every watcher in @watchers { watcher.is_within(@stages.size) }
 
@@ -79,6 +83,7 @@ pub fn Network.new(plan: Plan) -> Network {
     watchers: plan.watchers,
     handles: Frozen.of(plan.handles),
     final_count: 0,
+    age: 0,
   }
 }
 
@@ -119,12 +124,13 @@ pub fn Network.feed(edit self, reading: F64, mark: Mark) -> ignorable Report fai
   }
 
   if not is_in_range(reading) { fail BadReading { reading } }
-  values = values_at(@stages, reading, proof_only(@final_count))
+  values = values_at(@stages, reading, proof_only(@age))
   turns = @watchers.map(watcher => watcher.crossing_at(values))
   if mark is :final {
-    keep(edit @stages, values, proof_only(@final_count))
+    keep(edit @stages, values, proof_only(@age))
     for edit watcher in @watchers { watcher = watcher.after(values) }
     @final_count += 1
+    @age += 1
   }
 
   Report { mark, values, turns, handles: @handles }
@@ -137,7 +143,7 @@ fn is_in_range(number: F64) -> Bool { number.abs() <= largest_reading }
 pub fn Network.readings_left(self, line: Line) -> Int {
   require @has(line)
 
-  max(@stages[line.index].warm_up - @final_count, 0)
+  max(@stages[line.index].warm_up - @age, 0)
 }
 
 fn Network.has(self, line: Line) -> Bool { @handles.has(line) }

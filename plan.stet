@@ -9,6 +9,7 @@ pub data Bands { lower: Line, upper: Line }
 pub type Plan { stages: List<Stage>, watchers: List<Watcher> = [], handles: Handles }
   claim @handles.lines.size == @stages.size and @handles.watches.size == @watchers.size
   claim @stages.size > 0 and @stages[0].warm_up == 1 and in_step(@stages, 0)
+  claim every stage in @stages { stage.warm_up >= 1 }
   claim reaches_hold(@stages) and @stages[0].reach == 1e100
   claim every watcher in @watchers { watcher.is_within(@stages.size) and watcher.side is none }
   claim every pub method {

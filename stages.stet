@@ -12,8 +12,17 @@ pub type Formula =
 // `offset` adds a multiple of the right side's size, whatever its sign.
 pub type Operation = plus | minus | offset(F64)
 
-// Whatever the readings are, the stage's value is no further from 0 than `reach`.
+// Whatever the readings are, the stage's value is no further from 0 than `reach`. Its warm-up is 0
+// if it was already warm when it was restored.
 pub data Stage { formula: Formula, warm_up: Int, reach: F64 }
+
+pub spec fn Formula.is_within(self, stage_count: Int) -> Bool {
+  match self {
+    :readings | :constant(_) => true
+    :smoothed(source, _) | :scaled(source, _) => source < stage_count
+    :combined(left, _, right) => left < stage_count and right < stage_count
+  }
+}
 
 // Whether the stages agree with their warm-ups, after this many final readings.
 pub spec fn in_step(stages: [Stage], final_count: Int) -> Bool {
@@ -24,15 +33,34 @@ pub spec fn in_step(stages: [Stage], final_count: Int) -> Bool {
 // exactly the final values that its source has had.
 spec fn is_in_step(stages: [Stage], at: Int, final_count: Int) -> Bool {
   warm_up = stages[at].warm_up
-  warm_up >= 1 and match stages[at].formula {
-    :readings | :constant(_) => warm_up == 1
-    :smoothed(source, smoother) => source < at
-      and warm_up >= stages[source].warm_up
-      and smoother.missing() == max(warm_up - max(final_count + 1, stages[source].warm_up), 0)
-    :scaled(source, _) => source < at and warm_up == stages[source].warm_up
-    :combined(left, _, right) =>
-      left < at and right < at and warm_up == max(stages[left].warm_up, stages[right].warm_up)
+  formula = stages[at].formula
+  formula.is_within(at)
+    and warm_up >= formula.slowest_input(stages) >= 0
+    and formula.missing() == max(warm_up - max(final_count + 1, formula.slowest_input(stages)), 0)
+}
+
+// Returns the longest of the inputs' warm-ups, or 0 if there are no inputs.
+pub fn Formula.slowest_input(self, stages: [Stage]) -> Int {
+  proved require @is_within(stages.size)
+
+  match self {
+    :readings | :constant(_) => 0
+    :smoothed(source, _) | :scaled(source, _) => stages[source].warm_up
+    :combined(left, _, right) => max(stages[left].warm_up, stages[right].warm_up)
   }
+}
+
+// Returns how many more final values the inputs have to give before the next one has an answer.
+pub fn Formula.missing(self) -> Int {
+  if self is :smoothed(_, smoother) { smoother.missing() } else { 0 }
+}
+
+// Returns the stage with the warm-up that it has after these stages, if it has shown nothing yet.
+pub fn Stage.after(take self, earlier: [Stage]) -> Stage {
+  proved require @formula.is_within(earlier.size)
+
+  warm_up = max(@formula.slowest_input(earlier), 1) + @formula.missing()
+  Stage { ..self, warm_up }
 }
 
 // Whether just those stages have a value that should have warmed up by this reading.
@@ -92,11 +120,7 @@ pub fn values_at(stages: [Stage], reading: F64, final_count: ProofOnly<Size>) ->
 }
 
 fn Stage.value(self, reading: F64, earlier: [F64?]) -> F64? {
-  proved require match @formula {
-    :readings | :constant(_) => true
-    :smoothed(source, _) | :scaled(source, _) => source < earlier.size
-    :combined(left, _, right) => left < earlier.size and right < earlier.size
-  }
+  proved require @formula.is_within(earlier.size)
 
   match @formula {
     :readings => reading

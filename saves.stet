@@ -1,0 +1,28 @@
+part of averages
+
+// This is half of what a count can hold, and takes over a year at a billion readings a second. A
+// forged count that was near the end would overflow at a reading.
+const largest_saved_count = 1 << 55
+
+// `:not_a_save`, `:damaged` or `:unknown_version(version)`.
+pub type RestoreError = envelope.RestoreError
+
+// Returns all that the network remembers, as bytes that `Network.restore` takes on any machine.
+pub fn Network.save(self) -> List<u8> {
+  envelope.seal(bytes.encode(Snapshot(@stages, @watchers, @final_count, @age)))
+}
+
+// Returns a network with the plan's lines and watches. Those that the saved network had too carry
+// on where they were, wherever they are in the plan, and the others start from the next reading.
+pub fn Network.restore(plan: Plan, save: [u8]) -> Network fails RestoreError {
+  saved = bytes.try_decode<Snapshot>(envelope.open(save)) else fail :damaged
+  if saved.final_count > largest_saved_count { fail :damaged }
+  (stages, watchers) = saved.resume(plan.stages, plan.watchers) else fail :damaged
+  Network {
+    stages,
+    watchers,
+    handles: Frozen.of(plan.handles),
+    final_count: saved.final_count,
+    age: 0,
+  }
+}

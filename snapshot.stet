@@ -1,0 +1,138 @@
+// What a save holds, and how a plan's stages and watchers carry on from it.
+//
+// Snapshot and the types inside it are the format of a save's body. To change one, give the
+// envelope a new version.
+import bytes { Bytes }
+import ./crossings { Direction, Watcher }
+import ./smoothers/memory { Memory, Settings, memory_of, resumed, settings_of }
+import ./stages { Formula, Stage, in_step, reaches_hold }
+
+// Each line is here once, however often the network had it, and its position in `lines` is its id.
+// A watch that has no side yet is left out, since a new one is no different.
+pub data Snapshot {
+  final_count: Size,
+  lines: Map<Recipe, Progress>,
+  sides: Map<Watched, Direction>,
+}
+
+pub Snapshot is Bytes
+
+type Id = Size
+
+// All that makes two lines the same. A handle's fingerprint won't do, since two can collide.
+type Recipe =
+  | readings
+  | constant(value_bits: u64)
+  | smoothed(Id, Settings)
+  | scaled(source: Id, factor_bits: u64)
+  | sum(Id, Id)
+  | difference(Id, Id)
+  | band(middle: Id, factor_bits: u64, spread: Id)
+
+// A line is warm once it has had a final value. Only a smoothed one has a memory.
+data Progress { is_warm: Bool, memory: Memory? }
+
+data Watched { line: Id, other: Id, margin: Id? }
+
+// `ids` has the id of each stage's line. These two return none if a line that they need has none.
+fn recipe_of(formula: Formula, ids: [Id?]) -> Recipe? {
+  proved require formula.is_within(ids.size)
+
+  match formula {
+    :readings => :readings
+    :constant(value) => :constant(value.bits())
+    :smoothed(source, smoother) => :smoothed(try ids[source], settings_of(smoother))
+    :scaled(source, factor) => :scaled(try ids[source], factor.bits())
+    :combined(left, :plus, right) => :sum(try ids[left], try ids[right])
+    :combined(left, :minus, right) => :difference(try ids[left], try ids[right])
+    :combined(left, :offset(factor), right) => :band(try ids[left], factor.bits(), try ids[right])
+  }
+}
+
+fn watched_by(watcher: Watcher, ids: [Id?]) -> Watched? {
+  proved require watcher.is_within(ids.size)
+
+  margin: Id? = if watcher.margin is some(at) { try ids[at] } else { none }
+  Watched { line: try ids[watcher.line], other: try ids[watcher.other], margin }
+}
+
+// `age` is how many of the final readings these stages have had.
+pub fn Snapshot.new(
+  stages: [Stage],
+  watchers: [Watcher],
+  final_count: Size,
+  age: Size,
+) -> Snapshot {
+  proved require in_step(stages, age), every watcher in watchers { watcher.is_within(stages.size) }
+
+  var lines = Map<Recipe, Progress>(), ids = List<Id?>()
+  for stage in stages {
+    recipe = recipe_of(stage.formula, ids) else panic("every earlier stage has an id")
+    if not lines.has(recipe) { lines[recipe] = progress_of(stage, age) }
+    ids.push(lines.position(recipe))
+  }
+
+  var sides = Map<Watched, Direction>()
+  for watcher in watchers {
+    watched = watched_by(watcher, ids) else panic("every stage has an id")
+    if watcher.side is some(side) { sides[watched] = side }
+  }
+
+  Snapshot { final_count, lines, sides }
+}
+
+fn progress_of(stage: Stage, age: Size) -> Progress {
+  Progress {
+    is_warm: stage.warm_up <= age,
+    memory: if stage.formula is :smoothed(_, smoother) { memory_of(smoother) } else { none },
+  }
+}
+
+// Returns a plan's stages and watchers, with those that were saved carrying on where they were.
+// Warm-ups count from now. Returns none if no readings could have left a kept line as it was saved.
+pub fn Snapshot.resume(
+  self,
+  planned: [Stage],
+  watchers: [Watcher],
+) -> (List<Stage>, List<Watcher>)? {
+  proved require in_step(planned, 0), reaches_hold(planned)
+  proved require every watcher in watchers { watcher.is_within(planned.size) }
+
+  var stages = List<Stage>(), ids = List<Id?>()
+  stages.reserve(planned.size)
+  for stage in planned {
+    id = @id_of(stage.formula, ids)
+    ids.push(id)
+    stages.push(match id {
+      none => stage.after(stages)
+      some(kept) => try kept_stage(stage, @lines.value_at(kept), stages)
+    })
+  }
+
+  (stages, watchers.map(watcher => Watcher { ..watcher, side: @side_of(watcher, ids) }))
+}
+
+fn Snapshot.id_of(self, formula: Formula, ids: [Id?]) -> Id? {
+  proved require formula.is_within(ids.size)
+
+  try @lines.position(try recipe_of(formula, ids))
+}
+
+fn Snapshot.side_of(self, watcher: Watcher, ids: [Id?]) -> Direction? {
+  proved require watcher.is_within(ids.size)
+
+  @sides.get(try watched_by(watcher, ids))
+}
+
+// The warm-up is worked out and not saved, so that a forged save can't put it out of step.
+fn kept_stage(take stage: Stage, progress: Progress, earlier: [Stage]) -> Stage? {
+  proved require stage.formula.is_within(earlier.size)
+
+  if edit stage.formula is :smoothed(_, smoother) {
+    smoother = try resumed(smoother, try progress.memory, stage.reach)
+  }
+
+  if not progress.is_warm { return stage.after(earlier) }
+  if stage.formula.slowest_input(earlier) > 0 or stage.formula.missing() > 0 { return none }
+  Stage { ..stage, warm_up: 0 }
+}
