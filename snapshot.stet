@@ -46,6 +46,7 @@ fn recipe_of(formula: Formula, ids: [Id?]) -> Recipe? {
     :combined(left, :plus, right) => :sum(try ids[left], try ids[right])
     :combined(left, :minus, right) => :difference(try ids[left], try ids[right])
     :combined(left, :offset(factor), right) => :band(try ids[left], factor.bits(), try ids[right])
+    :repeated(_) => none  // It has no recipe of its own.
   }
 }
 
@@ -67,6 +68,11 @@ pub fn Snapshot.new(
 
   var lines = Map<Recipe, Progress>(), ids = List<Id?>()
   for stage in stages {
+    if stage.formula is :repeated(first) {
+      ids.push(ids[first])
+      continue
+    }
+
     recipe = recipe_of(stage.formula, ids) else panic("every earlier stage has an id")
     if not lines.has(recipe) { lines[recipe] = progress_of(stage, age) }
     ids.push(lines.position(recipe))
@@ -98,18 +104,43 @@ pub fn Snapshot.resume(
   proved require in_step(planned, 0), reaches_hold(planned)
   proved require every watcher in watchers { watcher.is_within(planned.size) }
 
-  var stages = List<Stage>(), ids = List<Id?>()
-  stages.reserve(planned.size)
-  for stage in planned {
-    id = @id_of(stage.formula, ids)
-    ids.push(id)
-    stages.push(match id {
-      none => stage.after(stages)
-      some(kept) => try kept_stage(stage, @lines.value_at(kept), stages)
-    })
+  var ids = List<Id?>()
+  for stage in planned { ids.push(@id_of(stage.formula, ids)) }
+  stages = try @stages_for(planned, ids)
+  (stages, watchers.map(watcher => Watcher { ..watcher, side: @side_of(watcher, ids) }))
+}
+
+// Only the first stage of a kept line gets its memory, and any others repeat that one. Otherwise
+// the cost would be the size of the save times that of the plan.
+fn Snapshot.stages_for(self, planned: [Stage], ids: [Id?]) -> List<Stage>? {
+  proved require in_step(planned, 0), reaches_hold(planned), ids.size == planned.size
+  proved require every id in ids {
+    if id is some(kept) { kept < @lines.size }
   }
 
-  (stages, watchers.map(watcher => Watcher { ..watcher, side: @side_of(watcher, ids) }))
+  var stages = List<Stage>(), first_places = List<Size?>.filled(@lines.size, none)
+  stages.reserve(planned.size)
+  for at, stage in planned {
+    id = ids[at] else {
+      stages.push(stage.after(stages))
+      continue
+    }
+
+    if first_places[id] is some(first) {
+      stages.push(repeat_of(stages, first))
+    } else {
+      stages.push(try kept_stage(stage, @lines.value_at(id), stages))
+      first_places[id] = at
+    }
+  }
+
+  stages
+}
+
+fn repeat_of(stages: [Stage], first: Size) -> Stage {
+  proved require first < stages.size
+
+  Stage { formula: :repeated(first), warm_up: stages[first].warm_up, reach: stages[first].reach }
 }
 
 fn Snapshot.id_of(self, formula: Formula, ids: [Id?]) -> Id? {

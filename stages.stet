@@ -8,6 +8,7 @@ pub type Formula =
   | smoothed(Size, Smoother)
   | scaled(Size, F64)
   | combined(Size, Operation, Size)
+  | repeated(Size)  // The same line as an earlier stage. Only a restore makes one.
 
 // `offset` adds a multiple of the right side's size, whatever its sign.
 pub type Operation = plus | minus | offset(F64)
@@ -19,7 +20,7 @@ pub data Stage { formula: Formula, warm_up: Int, reach: F64 }
 pub spec fn Formula.is_within(self, stage_count: Int) -> Bool {
   match self {
     :readings | :constant(_) => true
-    :smoothed(source, _) | :scaled(source, _) => source < stage_count
+    :smoothed(source, _) | :scaled(source, _) | :repeated(source) => source < stage_count
     :combined(left, _, right) => left < stage_count and right < stage_count
   }
 }
@@ -45,7 +46,7 @@ pub fn Formula.slowest_input(self, stages: [Stage]) -> Int {
 
   match self {
     :readings | :constant(_) => 0
-    :smoothed(source, _) | :scaled(source, _) => stages[source].warm_up
+    :smoothed(source, _) | :scaled(source, _) | :repeated(source) => stages[source].warm_up
     :combined(left, _, right) => max(stages[left].warm_up, stages[right].warm_up)
   }
 }
@@ -80,7 +81,7 @@ spec fn reach_holds(stages: [Stage], at: Int) -> Bool {
   0.0 <= reach <= 1e140 and match stages[at].formula {
     :readings => reach >= 1e100
     :constant(value) => reach >= value.abs()
-    :smoothed(source, _) => source < at and reach >= stages[source].reach
+    :smoothed(source, _) | :repeated(source) => source < at and reach >= stages[source].reach
     :scaled(source, factor) =>
       source < at and factor.abs() <= 1e100 and reach >= factor.abs() * stages[source].reach
     :combined(left, operation, right) => left < at
@@ -128,6 +129,7 @@ fn Stage.value(self, reading: F64, earlier: [F64?]) -> F64? {
     :smoothed(source, smoother) => confine(try smoother.value_with(try earlier[source]), @reach)
     :scaled(source, factor) => factor * (try earlier[source])
     :combined(left, operation, right) => operation.apply(try earlier[left], try earlier[right])
+    :repeated(source) => earlier[source]
   }
 }
 

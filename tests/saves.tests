@@ -175,3 +175,15 @@ test "numbers are compared exactly, except for the sign of a band's width" {
   network = Network.restore(plan, fed(before, [1.0, 2.0]).save())
   expect Sample { plan, lines }.left(network) == [1, 2, 0]
 }
+
+test "a line that a restored network has twice is saved once, with what's built on either" {
+  var plan = plan_a().plan
+  again = plan.simple(plan.readings(), 3)
+  _ = plan.simple(again, 2)
+  var network = Network.restore(plan, save_s())
+  network.feed(3.0, :final)
+
+  b = plan_b()
+  network = Network.restore(b.plan, network.save())
+  b.expect_shown(network.feed(12.0, :final), [none, 8.25, 8.0, 7.0, 4.0, 1.0], [none, :up])
+}
