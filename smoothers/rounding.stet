@@ -22,13 +22,13 @@ pub fn blend(start: F64, target: F64, weight: F64) -> F64 {
 
 // Returns F64s that add up to exactly this sum, largest first. Each takes 53 bits off what's left,
 // and the F64s span 2,098 bits, so 40 are always enough.
-pub fn exact_terms(take sum: ExactSum) -> List<F64> {
-  var terms = List<F64>()
-  while sum.value() != 0.0 {
+pub fn exact_terms(sum: ExactSum) -> List<F64> {
+  var terms = List<F64>(), rest = copy sum
+  while rest.value() != 0.0 {
     if terms.size == 40 { panic("a finite sum has at most 40 terms") }
-    term = sum.value()
+    term = rest.value()
     terms.push(term)
-    sum.add(-term)
+    rest.add(-term)
   }
 
   terms

@@ -170,6 +170,18 @@ test "lines and watches work with a plan that was made by the same calls, and th
   }
 }
 
+test "a restore keeps no line that differs in one kind, input or number" {
+  (was, now) = (each(0..variant_count), each(0..variant_count))
+  var network = Network(sample(was).plan)
+  for count in 0..10 { network.feed(F64(count * count), :final) }
+
+  // A plan that has one band has the other too, but not the average of it.
+  is_kept = was == now or (min(was, now) >= 24 and (was - now).abs() == 2)
+  changed = sample(now)
+  restored = Network.restore(changed.plan, network.save())
+  expect changed.lines.map(line => restored.readings_left(line) == 0) == [true, is_kept, was == now]
+}
+
 test "a network doesn't have a line that was added after it started" {
   sim.allow_panics(1)
   var plan = Plan()
