@@ -184,6 +184,11 @@ internal spec fn Plan.watches(self, watch: Watch, line: Line, other: Line, margi
     and @watchers[watch.index].margin == margin?.index
 }
 
+// Whether the network works the line out from this one.
+internal spec fn Network.has_input(self, line: Line, input: Line) -> Bool {
+  @has(line) and @stages[line.index].formula.has_input(input.index)
+}
+
 // Which side of the other line the watched one counts as being on.
 internal spec fn Network.side(self, watch: Watch) -> Direction? { @watchers.get(watch.index)?.side }
 

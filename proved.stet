@@ -1,8 +1,6 @@
 // Laws about whole runs of readings. This file is only here for its proofs, and uses only the calls
 // that a user has.
 import ./averages { Direction, Line, Mark, Network, Plan, Watch }
-import ./smoothers/adaptive { Adaptive }
-import ./smoothers/deviation { Deviation }
 import ./stages
 
 pub data Input { reading: F64, mark: Mark }
@@ -12,7 +10,7 @@ pub data Input { reading: F64, mark: Mark }
 pub fn own_lines_are_accepted(plan: Plan, line: Line, watch: Watch, inputs: [Input]) {
   proved require plan.has(line), plan.has_watch(watch)
 
-  claim never panics except [Network.feed, Adaptive.level_with, Deviation.keep, stages.confine]
+  claim never panics except [Network.feed, stages.confine]
 
   _ = plan.warm_up(line)
   var network = Network(plan)
@@ -215,4 +213,57 @@ pub fn a_zero_margin_is_none(
   }
 
   true
+}
+
+// Whatever the bytes are, a network that's restored from them takes its plan's lines and watches.
+pub fn restored_lines_are_accepted(
+  plan: Plan,
+  save: [u8],
+  line: Line,
+  watch: Watch,
+  inputs: [Input],
+) {
+  proved require plan.has(line), plan.has_watch(watch)
+
+  claim never panics except [Network.feed, stages.confine]
+
+  var network = Network.restore(plan, save) catch _ { return }
+  for input in inputs {
+    _ = network.readings_left(line)
+    report = network.feed(input.reading, input.mark) catch _ { continue }
+    _ = (report.value(line), report.crossing(watch), report.pending_crossing(watch))
+  }
+}
+
+// In any network, restored or not, a line has a value exactly from the reading that its count of
+// readings left names.
+pub fn values_start_when_promised(take network: Network, line: Line, inputs: [Input]) -> Bool {
+  claim result
+
+  left = network.readings_left(line)
+  var final_count = 0
+  for input in inputs {
+    invariant network.readings_left(line) == max(left - final_count, 0)
+
+    report = network.feed(input.reading, input.mark) catch _ { continue }
+    if (report.value(line) is not none) != (final_count + 1 >= left) { return false }
+    if input.mark is :final { final_count += 1 }
+  }
+
+  true
+}
+
+// Nor does any line show a value while one of its inputs shows none.
+pub fn no_line_outruns_an_input(
+  take network: Network,
+  line: Line,
+  source: Line,
+  input: Input,
+) -> Bool {
+  proved require network.has_input(line, source)
+
+  claim if succeeds { result }
+
+  report = network.feed(input.reading, input.mark)
+  report.value(line) is none or report.value(source) is not none
 }

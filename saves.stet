@@ -15,6 +15,13 @@ pub fn Network.save(self) -> List<u8> {
 // Returns a network with the plan's lines and watches. Those that the saved network had too carry
 // on where they were, wherever they are in the plan, and the others start from the next reading.
 pub fn Network.restore(plan: Plan, save: [u8]) -> Network fails RestoreError {
+  claim never panics
+  claim every line: Line {
+    if succeeds and plan.has(line) {
+      result.has(line) and result.readings_left(line) <= plan.warm_up(line)
+    }
+  }
+
   saved = bytes.try_decode<Snapshot>(envelope.open(save)) else fail :damaged
   if saved.final_count > largest_saved_count { fail :damaged }
   (stages, watchers) = saved.resume(plan.stages, plan.watchers) else fail :damaged

@@ -101,8 +101,16 @@ pub fn Snapshot.resume(
   planned: [Stage],
   watchers: [Watcher],
 ) -> (List<Stage>, List<Watcher>)? {
+  proved require every stage in planned { stage.warm_up >= 1 }
   proved require in_step(planned, 0), reaches_hold(planned)
   proved require every watcher in watchers { watcher.is_within(planned.size) }
+
+  claim if result is some((stages, kept)) {
+    stages.size == planned.size
+      and can_stand_for(stages, planned)
+      and kept.size == watchers.size
+      and every at, watcher in watchers { kept[at] == Watcher { ..watcher, side: kept[at].side } }
+  }
 
   var ids = List<Id?>()
   for stage in planned { ids.push(@id_of(stage.formula, ids)) }
@@ -113,20 +121,45 @@ pub fn Snapshot.resume(
 // Only the first stage of a kept line gets its memory, and any others repeat that one. Otherwise
 // the cost would be the size of the save times that of the plan.
 fn Snapshot.stages_for(self, planned: [Stage], ids: [Id?]) -> List<Stage>? {
+  proved require every stage in planned { stage.warm_up >= 1 }
   proved require in_step(planned, 0), reaches_hold(planned), ids.size == planned.size
   proved require every id in ids {
     if id is some(kept) { kept < @lines.size }
   }
 
+  claim if result is some(stages) {
+    stages.size == planned.size and can_stand_for(stages, planned)
+  }
+
+  // A new line has been given nothing, and waits for its inputs and then for values of its own.
+  claim if result is some(stages) {
+    every at, stage in planned {
+      if ids[at] is none {
+        identical(stages[at].formula, stage.formula)
+          and stages[at].warm_up
+            == max(stage.formula.slowest_input(stages), 1) + stage.formula.missing()
+      }
+    }
+  }
+
   var stages = List<Stage>(), first_places = List<Size?>.filled(@lines.size, none)
   stages.reserve(planned.size)
   for at, stage in planned {
+    invariant stages.size == at and can_stand_for(stages, planned)
+    invariant first_places.size == @lines.size
+    invariant every place in first_places {
+      if place is some(first) { first < at }
+    }
+
     id = ids[at] else {
       stages.push(stage.after(stages))
       continue
     }
 
-    if first_places[id] is some(first) {
+    // Stages of one line always have the same warm-up and reach, but the prover can't tell that.
+    if first_places[id] is some(first)
+        and planned[first].warm_up == stage.warm_up
+        and planned[first].reach.bits() == stage.reach.bits() {
       stages.push(repeat_of(stages, first))
     } else {
       stages.push(try kept_stage(stage, @lines.value_at(id), stages))
@@ -158,6 +191,8 @@ fn Snapshot.side_of(self, watcher: Watcher, ids: [Id?]) -> Direction? {
 // The warm-up is worked out and not saved, so that a forged save can't put it out of step.
 fn kept_stage(take stage: Stage, progress: Progress, earlier: [Stage]) -> Stage? {
   proved require stage.formula.is_within(earlier.size)
+  proved require max(stage.formula.slowest_input(earlier), 1) + stage.formula.missing()
+    <= Int.max_value()
 
   if edit stage.formula is :smoothed(_, smoother) {
     smoother = try resumed(smoother, try progress.memory, stage.reach)
@@ -166,4 +201,14 @@ fn kept_stage(take stage: Stage, progress: Progress, earlier: [Stage]) -> Stage?
   if not progress.is_warm { return stage.after(earlier) }
   if stage.formula.slowest_input(earlier) > 0 or stage.formula.missing() > 0 { return none }
   Stage { ..stage, warm_up: 0 }
+}
+
+// Whether a network can run these stages in place of the plan's first ones, and waits no longer.
+pub spec fn can_stand_for(stages: [Stage], planned: [Stage]) -> Bool {
+  stages.size <= planned.size
+    and in_step(stages, 0)
+    and reaches_hold(stages)
+    and every at, stage in stages {
+      stage.warm_up <= planned[at].warm_up and identical(stage.reach, planned[at].reach)
+    }
 }

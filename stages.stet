@@ -25,6 +25,14 @@ pub spec fn Formula.is_within(self, stage_count: Int) -> Bool {
   }
 }
 
+pub spec fn Formula.has_input(self, at: Int) -> Bool {
+  match self {
+    :readings | :constant(_) => false
+    :smoothed(source, _) | :scaled(source, _) | :repeated(source) => at == source
+    :combined(left, _, right) => at == left or at == right
+  }
+}
+
 // Whether the stages agree with their warm-ups, after this many final readings.
 pub spec fn in_step(stages: [Stage], final_count: Int) -> Bool {
   every at in 0..stages.size { is_in_step(stages, at, final_count) }
@@ -59,6 +67,7 @@ pub fn Formula.missing(self) -> Int {
 // Returns the stage with the warm-up that it has after these stages, if it has shown nothing yet.
 pub fn Stage.after(take self, earlier: [Stage]) -> Stage {
   proved require @formula.is_within(earlier.size)
+  proved require max(@formula.slowest_input(earlier), 1) + @formula.missing() <= Int.max_value()
 
   warm_up = max(@formula.slowest_input(earlier), 1) + @formula.missing()
   Stage { ..self, warm_up }

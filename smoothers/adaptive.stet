@@ -16,6 +16,7 @@ pub type Adaptive {
   path: ExactSum,  // The total length of the steps between the values in `earlier`.
   pub readonly previous: Level?,
 }
+  claim @earlier.capacity == @period and @period >= 1
 
 // It looks at `period` steps, and so at one value more than that.
 pub fn Adaptive.new(period: Int, fast: Int, slow: Int) -> Adaptive {

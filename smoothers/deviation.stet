@@ -18,6 +18,7 @@ pub type Deviation {
   plain: Sums,
   magnified: Box<Sums>,  // This is seldom used, and would double the size of every stage.
 }
+  claim @large_count == @earlier.items().count(is_large)
 
 type Sums { values: ExactSum = ExactSum(), squares: ExactSum = ExactSum() }
 
@@ -45,9 +46,16 @@ pub fn Deviation.value_with(self, newest: F64) -> F64? {
 }
 
 pub fn Deviation.keep(edit self, newest: F64) {
+  spec all = @earlier.items() + [newest]
+  prove all.count(is_large) == @large_count + if is_large(newest) { 1 } else { 0 }
+
   if is_large(newest) { @large_count += 1 } else { @magnified.add(newest * magnifier) }
   if newest.abs() >= least_plain { @plain.add(newest) }
   if @earlier.push(newest) is some(leaving) {
+    prove identical(all, [leaving] + @earlier.items())
+    prove all.count(is_large)
+      == @earlier.items().count(is_large) + if is_large(leaving) { 1 } else { 0 }
+
     if is_large(leaving) { @large_count -= 1 } else { @magnified.remove(leaving * magnifier) }
     if leaving.abs() >= least_plain { @plain.remove(leaving) }
   }

@@ -50,6 +50,8 @@ pub fn memory_of(smoother: Smoother) -> Memory {
 // Gives a memory to a smoother that has had no values yet. Returns none if the memory doesn't fit
 // it, or holds something that a source within `reach` couldn't have given.
 pub fn resumed(fresh: Smoother, memory: Memory, reach: F64) -> Smoother? {
+  claim if result is some(smoother) { smoother.missing() <= fresh.missing() }
+
   match memory {
     :window(values) => refilled(fresh, values, reach)
     :adapting(values, level) => {

@@ -1,6 +1,6 @@
 // The last few final values of a line, oldest first.
 
-pub type Window { capacity: Int, values: Deque<F64> } where values.size <= capacity
+pub type Window { pub readonly capacity: Int, values: Deque<F64> } where values.size <= capacity
 
 pub fn Window.new(capacity: Int) -> Window {
   require capacity >= 0
@@ -34,4 +34,4 @@ pub fn Window.push(edit self, newest: F64) -> F64? {
   leaving
 }
 
-spec fn Window.items(self) -> [F64] { range_list(0, @values.size).map(at => @values[at]) }
+pub spec fn Window.items(self) -> [F64] { range_list(0, @values.size).map(at => @values[at]) }
