@@ -8,7 +8,7 @@
 //
 // The numbers are little-endian. Every later version has to keep the first three fields, since only
 // a good checksum tells an unknown version from a damaged one.
-import crc { crc32 }
+import crc { crc32, crc32_of, crc32_shows_change }
 
 const signature: u32 = 0x5356_41a7  // A byte that no UTF-8 text starts with, and "AVS".
 const current_version: u32 = 1
@@ -33,12 +33,20 @@ RestoreError is Shown {
 }
 
 pub fn seal(body: [u8]) -> List<u8> {
+  claim is_sealed(result) and result[body_at..] == body
+
   checked = concat([current_version.le_bytes(), u64(body.size).le_bytes(), body])
   concat([signature.le_bytes(), crc32(0, checked).le_bytes(), checked])
 }
 
 // Returns the body that was sealed.
 pub fn open(save: [u8]) -> [u8] fails RestoreError {
+  claim succeeds == is_sealed(save)
+  claim if succeeds { result == save[body_at..] }
+  claim (fails :not_a_save) == (save.le32(0) != signature)
+  claim (fails :unknown_version(_))
+    == (is_intact(save) and save.le32(version_at) != current_version)
+
   if save.le32(0) != signature { fail :not_a_save }
   version = save.le32(version_at) else fail :damaged
   if save.le32(checksum_at) != crc32(0, save[version_at..]) { fail :damaged }
@@ -46,4 +54,31 @@ pub fn open(save: [u8]) -> [u8] fails RestoreError {
   size = save.le64(size_at) else fail :damaged
   if size != u64(save.size - body_at) { fail :damaged }
   save[body_at..]
+}
+
+spec fn is_intact(save: [u8]) -> Bool {
+  save.size >= size_at
+    and save.le32(0) == signature
+    and save.le32(checksum_at) == crc32_of(0, save[version_at..])
+}
+
+pub spec fn is_sealed(save: [u8]) -> Bool {
+  is_intact(save)
+    and save.le32(version_at) == current_version
+    and save.le64(size_at) is some(size)
+    and size == save.size - body_at
+}
+
+pub proof fn a_changed_byte_shows(save: [u8], at: Int, byte: u8) {
+  require is_sealed(save), 0 <= at < save.size, byte != save[at]
+
+  claim not is_intact(save.with_item_at(at, byte))
+
+  spec changed = save.with_item_at(at, byte)
+  if at >= version_at {
+    prove changed[version_at..] == save[version_at..].with_item_at(at - version_at, byte)
+    crc32_shows_change(0, save[version_at..], at - version_at, byte)
+  } else {
+    prove changed[version_at..] == save[version_at..]
+  }
 }

@@ -1,6 +1,7 @@
 // Laws about whole runs of readings. This file is only here for its proofs, and uses only the calls
 // that a user has.
 import ./averages { Direction, Line, Mark, Network, Plan, Watch }
+import ./envelope
 import ./stages
 
 pub data Input { reading: F64, mark: Mark }
@@ -266,4 +267,35 @@ pub fn no_line_outruns_an_input(
 
   report = network.feed(input.reading, input.mark)
   report.value(line) is none or report.value(source) is not none
+}
+
+// Under any plan, a restore gives the count of final readings that the saved network had.
+pub fn the_count_is_restored(network: Network, plan: Plan) -> Bool {
+  claim if succeeds { result }
+
+  Network.restore(plan, network.save()).final_count == network.final_count
+}
+
+// A save that was cut short, or had anything added to its end, is refused.
+pub fn a_resized_save_is_refused(network: Network, plan: Plan, other: [u8]) -> Bool {
+  claim result
+
+  save = network.save()
+  common = min(save.size, other.size)
+  if other.size == save.size or other[..common] != save[..common] { return true }
+  _ = Network.restore(plan, other) catch _ { return true }
+  false
+}
+
+// A save with any one byte changed is refused, and isn't taken for another version.
+pub fn a_changed_byte_is_refused(network: Network, plan: Plan, at: Size, byte: u8) -> Bool {
+  claim result
+
+  var save = network.save()
+  if at >= save.size or save[at] == byte { return true }
+  proof envelope.a_changed_byte_shows(save, at, byte)
+
+  save[at] = byte
+  _ = Network.restore(plan, save) catch error { return error is not :unknown_version(_) }
+  false
 }
