@@ -74,11 +74,7 @@ pub proof fn a_changed_byte_shows(save: [u8], at: Int, byte: u8) {
 
   claim not is_intact(save.with_item_at(at, byte))
 
-  spec changed = save.with_item_at(at, byte)
   if at >= version_at {
-    prove changed[version_at..] == save[version_at..].with_item_at(at - version_at, byte)
     crc32_shows_change(0, save[version_at..], at - version_at, byte)
-  } else {
-    prove changed[version_at..] == save[version_at..]
   }
 }

@@ -95,7 +95,7 @@ fn progress_of(stage: Stage, age: Size) -> Progress {
 }
 
 // Returns a plan's stages and watchers, with those that were saved carrying on where they were.
-// Warm-ups count from now. Returns none if no readings could have left a kept line as it was saved.
+// Warm-ups count from now. Returns none if what was saved of a kept line isn't safe to run.
 pub fn Snapshot.resume(
   self,
   planned: [Stage],
