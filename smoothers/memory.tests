@@ -45,6 +45,11 @@ test "so does one that's given zeros of either sign" (signs: List<Bool>) {
   for fresh in smoothers(each(1..=3)) { expect_no_trace(fresh, values) }
 }
 
+test "so does a starting sum whose large values cancel later" {
+  large = List.filled_by(20, at => F64(1.1).ldexp(400 - 70 * at))
+  expect_no_trace(:exponential(Exponential(41)), [1e-320] + large + large.map(value => -value))
+}
+
 test "a memory with a number that's out of reach is refused" {
   bad = each(F64.nan(), F64.infinity(), 10.1, -10.1)
   for fresh in smoothers(3) { expect resumed(fresh, :window([1.0, bad]), 10.0) is none }
