@@ -95,20 +95,40 @@ pub fn crossings_alternate(
   reported
 }
 
-// With no margin, any gap counts. A crossing is reported exactly when a final reading shows the two
-// lines in the opposite order from the last final reading at which they differed.
-pub fn crossings_match_values(
+// A network watches what its plan asks for, so the next two laws apply to it. A watch starts with
+// no side, unless it's restored.
+pub fn watches_are_as_planned(
   plan: Plan,
+  save: [u8]?,
   watch: Watch,
   line: Line,
   other: Line,
+  margin: Line?,
+) -> ProofOnly<Bool> {
+  proved require plan.watches(watch, line, other, margin)
+
+  claim if succeeds { result } else { save is not none }
+
+  network = if save is some(bytes) { Network.restore(plan, bytes) } else { Network(plan) }
+  spec side = if save is none { none } else { network.side(watch) }
+  proof_only(network.is_watching(watch, line, other, margin, side))
+}
+
+// With no margin, any gap counts. A crossing is reported exactly when a final reading shows the two
+// lines in the opposite order from the last final reading at which they differed.
+pub fn crossings_match_values(
+  take network: Network,
+  watch: Watch,
+  line: Line,
+  other: Line,
+  first_side: Direction?,
   inputs: [Input],
 ) -> Bool {
-  proved require plan.watches(watch, line, other, none)
+  proved require network.is_watching(watch, line, other, none, first_side)
 
   claim result
 
-  var network = Network(plan), side: Direction? = none
+  var side = first_side
   for input in inputs {
     invariant network.is_watching(watch, line, other, none, side)
 
@@ -130,18 +150,19 @@ pub fn crossings_match_values(
 // at which the two differ sets the side. After that, a crossing is reported exactly when the gap is
 // past the margin on the opposite side, and nothing else changes the side.
 pub fn crossings_pass_the_margin(
-  plan: Plan,
+  take network: Network,
   watch: Watch,
   line: Line,
   other: Line,
   margin: Line,
+  first_side: Direction?,
   inputs: [Input],
 ) -> Bool {
-  proved require plan.watches(watch, line, other, margin)
+  proved require network.is_watching(watch, line, other, margin, first_side)
 
   claim result
 
-  var network = Network(plan), side: Direction? = none
+  var side = first_side
   for input in inputs {
     invariant network.is_watching(watch, line, other, margin, side)
 
