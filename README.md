@@ -1,5 +1,5 @@
 # averages
-Moving averages for a figure whose latest value is still changing. You describe a small network of averages, differences and bands, and feed it readings marked as provisional or final. It returns each line's current value, knows how many readings each line needs before it can be trusted, and reports when one line crosses another.
+Moving averages for a figure whose latest value is still changing. You describe a small network of averages, differences and bands, and feed it readings marked as provisional or final. It returns each line's current value, knows how many readings each line needs before it can be trusted, and reports when one line crosses another. A network can be [saved and restored](#saving-and-restoring), even under a changed plan.
 
 Add it to a Stet program with `stet add PATH/TO/THIS/FOLDER local/averages`.
 
@@ -99,18 +99,73 @@ A margin is any line of the plan, such as a constant, a share of the price or a 
 
 **A real crossing is reported only once it passes the margin, and never if it doesn't.** So choose the smallest margin that covers the gaps that you don't care about. And if two lines start out level on paper, rounding may set their first side. Their first real move is then a crossing only if it goes the other way.
 
+## Saving and restoring
+`network.save()` returns bytes for you to store, and changes nothing. `Network.restore(plan, save)` returns a network with that plan's lines and watches, and the saved count of final readings. Here a dashboard restarts, and gains a line:
+
+```stet
+import local/averages { Network, Plan }
+
+fn before_restart() -> List<u8> {
+  var plan = Plan()
+  _ = plan.watch(plan.readings(), plan.simple(plan.readings(), 3))
+  var network = Network(plan)
+  for reading in [3.0, 6.0, 9.0] { network.feed(reading, :final) }
+  network.save()
+}
+
+fn main() {
+  save = before_restart()
+
+  var plan = Plan()
+  mean = plan.simple(plan.readings(), 3)
+  smoother = plan.simple(mean, 2)  // This line is new.
+  trend = plan.watch(plan.readings(), mean)
+
+  var network = Network.restore(plan, save)
+  Console.print("mean needs {network.readings_left(mean)} more")
+  Console.print("smoother needs {network.readings_left(smoother)} more")
+  if network.feed(3.0, :final).crossing(trend) == :down { Console.print("fell below the mean") }
+}
+```
+```text
+mean needs 0 more
+smoother needs 2 more
+fell below the mean
+```
+- A line is *kept* if the saved network had one of the same kind, with the same numbers, from the same inputs in the same order, all the way back to the readings. It doesn't matter where or how often either plan has it. It carries on to the last bit, even partway through its warm-up.
+- Any other line is *new*, and sees only what its inputs show after the restore. Its readings left are as in the table of warm-ups, where w is the most that any of its inputs has left, and at least 1. `plan.warm_up` still answers for a network that's started afresh.
+- A watch is kept, with its side, if the saved network watched the same line against the same other line, with the same margin or likewise with none. Any other watch has no side yet, even on kept lines.
+- Whatever the plan leaves out is forgotten, and is new if a later plan brings it back.
+
+A save depends only on the plans and final readings that the network has had, and can be restored any number of times, on any machine. It takes at most 10 bytes for each value in a line's window, plus 1,000 for each line and watch. An exponential average has no window. Restoring takes time and memory in proportion to the save and the plan, or fails with a `RestoreError`:
+
+| Error | Why |
+|-|-|
+| `:not_a_save` | The bytes don't begin as a save does |
+| `:damaged` | The save was cut short, added to or changed |
+| `:unknown_version(n)` | The checksum is good, but this package doesn't know that version of the format |
+
+**A save's checksum only notices accidents.** It's a CRC-32, which misses about 1 in 4 billion random changes to many bytes, and anyone can forge it. A forged save can make a network show wrong values and crossings, though it can't make one panic or show an infinite or NaN value. So if others can write to your saves, sign them. A count of over 2^55 final readings is taken for damage, which leaves a forged one no way to overflow.
+
 ## What's proved
-For every network and every run of readings (proved.stet has the laws):
+For every network, restored or not, and every run of readings (proved.stet has the laws):
 - Any number of provisional readings followed by a final one leaves exactly the state, and gives exactly the report, that the final one alone would.
 - A provisional reading shows the values that it would if it were final, and has that reading's crossings as pending.
-- Warm-ups are as in the table, so none is shorter than an input's. A line has no value before its warm-up, and has one at every reading from then on.
+- Warm-ups are as in the table, so none is shorter than an input's. A line has no value before the reading that its count of readings left names, and has one at every reading from then on. In a network that's started afresh, that's its warm-up. No line has a value while an input has none.
 - Upward and downward crossings alternate, whatever a margin does. A report that has an upward one, even pending, shows the line above the other, and one that has a downward one shows it below.
-- With no margin, a crossing is reported exactly when a final reading shows the lines in the opposite order from the last final reading at which they differed.
-- With a margin, a watch reports every crossing that the rules above give from the values shown, and no other. A margin that shows 0 at every reading gives the same crossings as none.
+- With no margin, a crossing is reported exactly when a final reading shows the lines in the opposite order from the last final reading at which they differed. A restored watch starts from the side that it was restored with.
+- With a margin, a watch reports every crossing that the rules above give from the values shown, and no other. In a network that's started afresh, a margin that shows 0 at every reading gives the same crossings as none.
 - A reading is refused exactly when it's NaN or beyond ±1e100. A refused reading changes no network, and a refused line changes no plan.
 - A plan refuses a line for the reasons above and no others, and each reach is as described. The `PlanError` names a reason that applies, and a refusal that holds a number holds the one that was given.
 - A network and its reports take every line and watch that the plan had when it started.
 - Every value in a report is a number within ±1e140, and so never infinite or NaN. For sums, differences, scaled lines and bands, that's proved from their arithmetic. For averages and deviations, it rests on the first check below.
+
+For saves, under any plan:
+- Restoring never panics, whatever the bytes are. The laws above hold of any network that it gives, even from a forged save, and no line has more readings left than its plan's warm-up.
+- A save that's cut short, added to at its end or changed in any one byte is refused. A changed byte is never taken for an unknown version.
+- A restore that succeeds has the saved count of final readings. Each line that it finds to be new has been given no values, and has the readings left that the table gives.
+
+That a true save is accepted, that just the right lines and watches are kept, and that they carry on exactly where they were, is only tested. So alternation is proved between restores, and tested across them.
 
 Two parts of the formulas are proved too: an exponential weight is 2 / (n + 1) to 15 digits at every period, and values leave a window in the order that they came, only once it's full. That the averages use those parts rightly is only tested, since the prover can't follow an exact sum.
 
@@ -120,7 +175,7 @@ Two parts of the formulas are proved too: an exponential weight is 2 / (n + 1) t
 - A period is at least 1, and no count overflows.
 
 ## What's only tested
-That each line is worked out from the inputs that it was given, by its formula; that the first of those checks never fails; and that the second tells different lines apart.
+That each line is worked out from the inputs that it was given, by its formula; that the first of those checks never fails, even after a forged save; and that the second tells different lines apart. So are a save's size, that its bytes are always the same, and the cost of a restore.
 
 tests/accuracy.tests compares the averages and the deviation with exact arithmetic, at every power of 2 from 5e-324 to 2e139. It uses steady runs, values that differ only in their last digits, noise, climbs, spikes and mixed sizes. At some of those sizes it tries periods of up to 1,100. It allows these errors, where a *last place* is the gap between neighboring F64s:
 
@@ -135,3 +190,6 @@ tests/accuracy.tests compares the averages and the deviation with exact arithmet
 - tests/margins.tests has examples of each rule for margins, the MACD's climb, and margins from 5e-324 to 5e139.
 - tests/mixups.tests uses lines and watches with plans that differ from their own in one kind, input, number or margin.
 - tests/overflow.tests takes each kind of line up to the limit of 1e140, and tries to pass it.
+- tests/saves.tests has examples of each rule for saves. tests/model.tests also restores under a run of changing plans, and compares every line and watch with a model, and each kept one bit for bit with the network that was saved. smoothers/memory.tests rebuilds each kind of average before every value, at every size.
+- snapshot.tests forges saves with good checksums, and holds a save that later builds have to read.
+- test/large_save.stet restores windows of a million values, a chain of 100,000 averages, and a plan that has one long line 100,000 times.
