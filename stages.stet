@@ -39,14 +39,26 @@ pub spec fn in_step(stages: [Stage], final_count: Int) -> Bool {
 }
 
 // A stage's inputs come before it, and warm up no later than it does. A smoother has been given
-// exactly the final values that its source has had.
+// exactly the final values that its source has had. This is kept apart from `Stage.after`, so that
+// a slip there can't change both.
 spec fn is_in_step(stages: [Stage], at: Int, final_count: Int) -> Bool {
   warm_up = stages[at].warm_up
-  formula = stages[at].formula
-  formula.is_within(at)
-    and warm_up >= formula.slowest_input(stages) >= 0
-    and formula.missing() == max(warm_up - max(final_count + 1, formula.slowest_input(stages)), 0)
+  warm_up >= 0 and match stages[at].formula {
+    :readings | :constant(_) => warm_up <= 1
+    :smoothed(source, smoother) => source < at
+      and warm_up >= stages[source].warm_up
+      and smoother.missing() == max(warm_up - max(final_count + 1, stages[source].warm_up), 0)
+    :scaled(source, _) | :repeated(source) =>
+      source < at and follows(warm_up, stages[source].warm_up)
+    :combined(left, _, right) => left < at
+      and right < at
+      and follows(warm_up, max(stages[left].warm_up, stages[right].warm_up))
+  }
 }
+
+// A stage with no memory warms up with its inputs, or at the next reading if it's new and they're
+// warm.
+spec fn follows(warm_up: Int, inputs: Int) -> Bool { inputs <= warm_up <= max(inputs, 1) }
 
 // Returns the longest of the inputs' warm-ups, or 0 if there are no inputs.
 pub fn Formula.slowest_input(self, stages: [Stage]) -> Int {
