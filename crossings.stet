@@ -2,9 +2,19 @@
 
 pub type Direction = up | down
 
+// A number of final readings at which a watch reports no crossing.
+pub type QuietTime = Int where it >= 0
+
 // Watches two stages, and may take a margin from a third. It names them by their places. `side` is
 // `:up` if `line` counts as above `other`, and none until they've parted at a final reading.
-pub data Watcher { line: Size, other: Size, margin: Size?, side: Direction? = none }
+pub data Watcher {
+  line: Size,
+  other: Size,
+  margin: Size?,
+  quiet_time: QuietTime,
+  side: Direction? = none,
+  quiet_left: QuietTime = 0,  // What remains of the quiet time that its last crossing started.
+} where quiet_left <= quiet_time
 
 pub spec fn Watcher.is_within(self, stage_count: Int) -> Bool {
   @line < stage_count
@@ -17,6 +27,7 @@ pub spec fn Watcher.is_within(self, stage_count: Int) -> Bool {
 pub fn Watcher.crossing_at(self, values: [F64?]) -> Direction? {
   proved require @is_within(values.size)
 
+  if @quiet_left > 0 { return none }
   before = try @side
   now = try @side_at(values)
   if now == before { none } else { now }
@@ -26,7 +37,11 @@ pub fn Watcher.crossing_at(self, values: [F64?]) -> Direction? {
 pub fn Watcher.after(self, values: [F64?]) -> Watcher {
   proved require @is_within(values.size)
 
-  Watcher { ..self, side: @side_at(values) else @side }
+  // The side stays as it was last reported, or the next crossing could go the same way again.
+  if @quiet_left > 0 { return Watcher { ..self, quiet_left: @quiet_left - 1 } }
+  if @side is none { return Watcher { ..self, side: @side_at(values) } }
+  side = @crossing_at(values) else return self
+  Watcher { ..self, side, quiet_left: @quiet_time }
 }
 
 // Returns the side that these values put the line on, or none if they leave it where it was.

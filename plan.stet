@@ -3,6 +3,9 @@ part of averages
 // How many values an average looks at.
 pub type Period = Int where it >= 1
 
+// How many final readings a watch lets pass after each crossing. It's an Int of 0 or more.
+pub type QuietTime = crossings.QuietTime
+
 pub data Bands { lower: Line, upper: Line }
 
 // Describes a network. A line can only be made from lines that exist, so there are no cycles.
@@ -15,7 +18,7 @@ pub type Plan { stages: List<Stage>, watchers: List<Watcher> = [], handles: Hand
   claim every pub method {
     if fails { identical(self, old self) }
   }
-  // A watch keeps its lines and its margin.
+  // A watch keeps its lines, its margin and its quiet time.
   claim every pub method {
     @watchers.size >= old @watchers.size
       and every at, watcher in old @watchers { @watchers[at] == watcher }
@@ -267,15 +270,31 @@ pub fn Plan.bands(edit self, middle: Line, spread: Line, width: F64) -> Bands fa
 //
 // With a margin, the line has crossed only once it's past the other by more than the margin's value
 // at that reading, whose sign is ignored. The watch then waits for the margin to warm up too.
-pub fn Plan.watch(edit self, line: Line, other: Line, margin: Line? = none) -> Watch {
+//
+// With a quiet time, the watch ignores that many final readings after each crossing that it
+// reports. A line that went across meanwhile crosses at the next one, if it's still across.
+pub fn Plan.watch(
+  edit self,
+  line: Line,
+  other: Line,
+  margin: Line? = none,
+  quiet_time: QuietTime = 0,
+) -> Watch {
   require @has(line), @has(other)
   require if margin is some(given) { @has(given) }
 
   claim @has_watch(result) and @watches(result, line, other, margin)
 
-  @watchers.push(Watcher { line: line.index, other: other.index, margin: margin?.index })
+  @watchers.push(Watcher {
+    line: line.index,
+    other: other.index,
+    margin: margin?.index,
+    quiet_time,
+  })
+
   by_margin = margin.map(given => " by {given.fingerprint}") else ""
-  @handles.add_watch("{line.fingerprint} against {other.fingerprint}{by_margin}")
+  quietly = if quiet_time > 0 { " quiet for {quiet_time}" } else { "" }
+  @handles.add_watch("{line.fingerprint} against {other.fingerprint}{by_margin}{quietly}")
 }
 
 internal fn Plan.has(self, line: Line) -> Bool { @handles.has(line) }

@@ -1,5 +1,5 @@
 // Uses lines and watches with a plan that didn't give them out.
-import averages { Line, Mark, Network, Plan, Report, Watch }
+import averages { Line, Mark, Network, Plan, QuietTime, Report, Watch }
 import random
 import sim
 import tasks
@@ -29,11 +29,11 @@ test "a watch from a copy of a plan doesn't report a rise as a fall" {
 }
 
 // Returns a plan that watches the readings against 10, with the constant 1, 2 or neither as margin.
-fn threshold_plan(margin: Int?) -> (Plan, Watch) {
+fn threshold_plan(margin: Int?, quiet_time: QuietTime = 0) -> (Plan, Watch) {
   var plan = Plan()
   ten = plan.constant(10.0)
   margins = [plan.constant(1.0), plan.constant(2.0)]
-  watch = plan.watch(plan.readings(), ten, margin.map(size => margins[size - 1]))
+  watch = plan.watch(plan.readings(), ten, margin.map(size => margins[size - 1]), quiet_time)
   (plan, watch)
 }
 
@@ -41,6 +41,18 @@ test "watches that differ only in their margins are different watches" {
   sim.allow_panics(2)
   (_, watch) = threshold_plan(1)
   (plan, own_watch) = threshold_plan(each(2, none))
+  var network = Network(plan)
+  report = network.feed(8.0, :final)
+  expect watch != own_watch and report.crossing(own_watch) is none
+  expect tasks.isolated(() => report.crossing(watch)) fails tasks.StopReport { .. }
+  expect tasks.isolated(() => report.pending_crossing(watch)) fails tasks.StopReport { .. }
+}
+
+test "so are watches that differ only in their quiet times" {
+  sim.allow_panics(2)
+  margin: Int? = each(1, none)
+  (_, watch) = threshold_plan(margin, 1)
+  (plan, own_watch) = threshold_plan(margin, each(0, 2))
   var network = Network(plan)
   report = network.feed(8.0, :final)
   expect watch != own_watch and report.crossing(own_watch) is none

@@ -2,7 +2,7 @@
 //
 // Each line is checked against what its inputs really showed. That keeps the tolerance tight,
 // where a long chain would otherwise magnify the model's own rounding.
-import averages { Direction, Line, Mark, Network, Plan, Report, Watch }
+import averages { Direction, Line, Mark, Network, Plan, QuietTime, Report, Watch }
 import random
 
 type Period = Int where 1 <= it <= 6
@@ -176,9 +176,15 @@ test "crossings are the changes of sign in the gap between two lines" (
 }
 
 // Returns the crossing at each final reading, given the lines that show a watch's gap and margin.
-fn crossings_past(reports: [Report], gaps: Line, margins: Line) -> List<Direction?> {
+fn crossings_past(
+  reports: [Report],
+  gaps: Line,
+  margins: Line,
+  quiet_time: QuietTime = 0,
+) -> List<Direction?> {
   var crossings = List<Direction?>.filled(reports.size, none), side: Direction? = none
   for at, report in reports {
+    if crossings[..at].last_items(quiet_time).any(crossing => crossing is not none) { continue }
     gap = report.value(gaps) else continue
     margin = report.value(margins) else continue
     if side == :down and gap > margin.abs() { crossings[at] = :up }
@@ -214,6 +220,35 @@ test "any line can be a margin, and its watch follows the rules and alternates" 
   }
 }
 
+test "a watch with a quiet time follows the rules, alternates and keeps its crossings apart" (
+  recipes: Recipes,
+  seed: u32,
+) {
+  var plan = Plan(), watched = List<(Watch, Line, Line, QuietTime)>()
+  zero = plan.constant(0.0)
+  for stage in build(edit plan, recipes) {
+    gap = plan.difference(stage.line, stage.right)
+    for margin in [none, some(plan.scaled(stage.left, 0.1))] {
+      for quiet_time in [0, 1, 2, 5, Int.max_value()] {
+        watch = plan.watch(stage.line, stage.right, margin, quiet_time)
+        watched.push((watch, gap, margin else zero, quiet_time))
+      }
+    }
+  }
+
+  reports = run(plan, readings_from(seed))
+  for (watch, gap, margin, quiet_time) in watched {
+    crossings = reports.map(report => report.crossing(watch))
+    expect crossings == crossings_past(reports, gap, margin, quiet_time)
+    for at, crossing in crossings {
+      last = crossings[..at].find_last_where(earlier => earlier is not none) else continue
+      if crossing is not none {
+        expect crossing != crossings[last] and at - last > quiet_time
+      }
+    }
+  }
+}
+
 type Reading = F64 where -1e100 <= it <= 1e100
 
 test "revisions leave no trace, and the last one shows what the final reading will" (
@@ -225,6 +260,7 @@ test "revisions leave no trace, and the last one shows what the final reading wi
   stages = build(edit plan, recipes)
   watches = stages.map(stage => plan.watch(stage.line, stage.right))
     + stages.map(stage => plan.watch(stage.left, stage.right, margin: stage.line))
+    + stages.map(stage => plan.watch(stage.line, stage.right, quiet_time: 2))
   readings = readings_from(seed)
   var revised = Network(plan)
   for at, plain in run(plan, readings) {
