@@ -11,12 +11,14 @@
 import crc { crc32, crc32_of, crc32_shows_change }
 
 const signature: u32 = 0x5356_41a7  // A byte that no UTF-8 text starts with, and "AVS".
-const current_version: u32 = 1
+const latest_version: u32 = 2
 
 const checksum_at = 4
 const version_at = 8
 const size_at = 12
 const body_at = 20
+
+pub type Version = u32 where 1 <= it <= latest_version
 
 // Why some bytes weren't restored.
 pub type RestoreError = not_a_save | damaged | unknown_version(Int)
@@ -27,15 +29,15 @@ RestoreError is Shown {
       :not_a_save => "these bytes aren't a saved network"
       :damaged => "the save is damaged: it was cut short, added to or changed"
       :unknown_version(version) =>
-        "the save's format is version {version}, but only version {current_version} is known"
+        "the save's format is version {version}, but only versions 1 to {latest_version} are known"
     }
   }
 }
 
-pub fn seal(body: [u8]) -> List<u8> {
+pub fn seal(body: [u8], version: Version = latest_version) -> List<u8> {
   claim is_sealed(result) and result[body_at..] == body
 
-  checked = concat([current_version.le_bytes(), u64(body.size).le_bytes(), body])
+  checked = concat([version.le_bytes(), u64(body.size).le_bytes(), body])
   concat([signature.le_bytes(), crc32(0, checked).le_bytes(), checked])
 }
 
@@ -44,13 +46,12 @@ pub fn open(save: [u8]) -> [u8] fails RestoreError {
   claim succeeds == is_sealed(save)
   claim if succeeds { result == save[body_at..] }
   claim (fails :not_a_save) == (save.le32(0) != signature)
-  claim (fails :unknown_version(_))
-    == (is_intact(save) and save.le32(version_at) != current_version)
+  claim (fails :unknown_version(_)) == (is_intact(save) and not has_known_version(save))
 
   if save.le32(0) != signature { fail :not_a_save }
   version = save.le32(version_at) else fail :damaged
   if save.le32(checksum_at) != crc32(0, save[version_at..]) { fail :damaged }
-  if version != current_version { fail :unknown_version(Int(version)) }
+  if Version.of(version) is none { fail :unknown_version(Int(version)) }
   size = save.le64(size_at) else fail :damaged
   if size != u64(save.size - body_at) { fail :damaged }
   save[body_at..]
@@ -62,9 +63,13 @@ spec fn is_intact(save: [u8]) -> Bool {
     and save.le32(checksum_at) == crc32_of(0, save[version_at..])
 }
 
+spec fn has_known_version(save: [u8]) -> Bool {
+  save.le32(version_at) is some(version) and 1 <= version <= latest_version
+}
+
 pub spec fn is_sealed(save: [u8]) -> Bool {
   is_intact(save)
-    and save.le32(version_at) == current_version
+    and has_known_version(save)
     and save.le64(size_at) is some(size)
     and size == save.size - body_at
 }

@@ -8,9 +8,7 @@ const largest_saved_count = 1 << 55
 pub type RestoreError = envelope.RestoreError
 
 // Returns all that the network remembers, as bytes that `Network.restore` takes on any machine.
-pub fn Network.save(self) -> List<u8> {
-  envelope.seal(bytes.encode(Snapshot(@stages, @watchers, @final_count, @age)))
-}
+pub fn Network.save(self) -> List<u8> { Snapshot(@stages, @watchers, @final_count, @age).sealed() }
 
 // Returns a network with the plan's lines and watches. Those that the saved network had too carry
 // on where they were, wherever they are in the plan, and the others start from the next reading.

@@ -3,7 +3,8 @@
 // Snapshot and the types inside it are the format of a save's body. To change one, give the
 // envelope a new version.
 import bytes { Bytes }
-import ./crossings { Direction, Watcher }
+import ./crossings { Direction, QuietTime, Watcher }
+import ./envelope
 import ./smoothers/memory { Memory, Settings, memory_of, resumed, settings_of }
 import ./stages { Formula, Stage, in_step, reaches_hold }
 
@@ -12,10 +13,16 @@ import ./stages { Formula, Stage, in_step, reaches_hold }
 pub data Snapshot {
   final_count: Size,
   lines: Map<Recipe, Progress>,
-  sides: Map<Watched, Direction>,
+  sides: Map<Watched, Direction>,  // The watches that have no quiet time.
+  quiet_watches: Map<(Watched, QuietTime), Standing> = Map(),  // Version 2 added these.
 }
 
 pub Snapshot is Bytes
+
+// This is only written, since it can be read as a Snapshot.
+data SnapshotV1 { final_count: Size, lines: Map<Recipe, Progress>, sides: Map<Watched, Direction> }
+
+SnapshotV1 is Bytes
 
 type Id = Size
 
@@ -33,6 +40,8 @@ type Recipe =
 data Progress { is_warm: Bool, memory: Memory? }
 
 data Watched { line: Id, other: Id, margin: Id? }
+
+data Standing { side: Direction, quiet_left: QuietTime }
 
 // `ids` has the id of each stage's line. These two return none if a line that they need has none.
 fn recipe_of(formula: Formula, ids: [Id?]) -> Recipe? {
@@ -78,13 +87,29 @@ pub fn Snapshot.new(
     ids.push(lines.position(recipe))
   }
 
-  var sides = Map<Watched, Direction>()
+  var sides = Map<Watched, Direction>(), quiet_watches = Map<(Watched, QuietTime), Standing>()
   for watcher in watchers {
     watched = watched_by(watcher, ids) else panic("every stage has an id")
-    if watcher.side is some(side) { sides[watched] = side }
+    side = watcher.side else continue
+    if watcher.quiet_time == 0 {
+      sides[watched] = side
+    } else {
+      quiet_watches[(watched, watcher.quiet_time)] = Standing {
+        side,
+        quiet_left: watcher.quiet_left,
+      }
+    }
   }
 
-  Snapshot { final_count, lines, sides }
+  Snapshot { final_count, lines, sides, quiet_watches }
+}
+
+// Returns a save in the oldest version that can hold it, so that a program with no quiet times can
+// still share its saves with older builds.
+pub fn Snapshot.sealed(take self) -> List<u8> {
+  if not @quiet_watches.is_empty() { return envelope.seal(bytes.encode(self)) }
+  Snapshot { final_count, lines, sides, .. } = take self
+  envelope.seal(bytes.encode(SnapshotV1 { final_count, lines, sides }), version: 1)
 }
 
 fn progress_of(stage: Stage, age: Size) -> Progress {
@@ -95,7 +120,8 @@ fn progress_of(stage: Stage, age: Size) -> Progress {
 }
 
 // Returns a plan's stages and watchers, with those that were saved carrying on where they were.
-// Warm-ups count from now. Returns none if what was saved of a kept line isn't safe to run.
+// Warm-ups count from now. Returns none if what was saved of a kept line or watch isn't safe to
+// run.
 pub fn Snapshot.resume(
   self,
   planned: [Stage],
@@ -109,13 +135,17 @@ pub fn Snapshot.resume(
     stages.size == planned.size
       and can_stand_for(stages, planned)
       and kept.size == watchers.size
-      and every at, watcher in watchers { kept[at] == Watcher { ..watcher, side: kept[at].side } }
+      and every at, watcher in watchers {
+        kept[at] == Watcher { ..watcher, side: kept[at].side, quiet_left: kept[at].quiet_left }
+      }
   }
 
   var ids = List<Id?>()
   for stage in planned { ids.push(@id_of(stage.formula, ids)) }
   stages = try @stages_for(planned, ids)
-  (stages, watchers.map(watcher => Watcher { ..watcher, side: @side_of(watcher, ids) }))
+  var resumed_watchers = List<Watcher>()
+  for watcher in watchers { resumed_watchers.push(try @watcher_for(watcher, ids)) }
+  (stages, resumed_watchers)
 }
 
 // Only the first stage of a kept line gets its memory, and any others repeat that one. Otherwise
@@ -182,10 +212,15 @@ fn Snapshot.id_of(self, formula: Formula, ids: [Id?]) -> Id? {
   try @lines.position(try recipe_of(formula, ids))
 }
 
-fn Snapshot.side_of(self, watcher: Watcher, ids: [Id?]) -> Direction? {
-  proved require watcher.is_within(ids.size)
+// Returns none if the save would keep the watch quiet for longer than its quiet time.
+fn Snapshot.watcher_for(self, planned: Watcher, ids: [Id?]) -> Watcher? {
+  proved require planned.is_within(ids.size)
 
-  @sides.get(try watched_by(watcher, ids))
+  watched = watched_by(planned, ids) else return planned
+  if planned.quiet_time == 0 { return Watcher { ..planned, side: @sides.get(watched) } }
+  saved = @quiet_watches.get((watched, planned.quiet_time)) else return planned
+  if saved.quiet_left > planned.quiet_time { return none }
+  Watcher { ..planned, side: saved.side, quiet_left: saved.quiet_left }
 }
 
 // The warm-up is worked out and not saved, so that a forged save can't put it out of step.

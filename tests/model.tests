@@ -303,9 +303,18 @@ data Model {
   given: Map<Text, List<F64>> = Map(),
   warm: Set<Text> = Set(),
   sides: Map<Text, Direction> = Map(),
+  crossed_at: Map<Text, Int> = Map(),  // The number of the reading of each watch's last crossing.
 }
 
-data Watched { name: Text, watch: Watch, line: Line, other: Line, margin: Line? }
+data Watched {
+  name: Text,
+  watch: Watch,
+  line: Line,
+  other: Line,
+  margin: Line?,
+  quiet_time: QuietTime,
+}
+
 data Named { plan: Plan, stages: List<Built>, names: Map<Line, Text>, watches: List<Watched> }
 
 fn name_of(kind: Kind, left: Str, right: Str) -> Text {
@@ -365,10 +374,13 @@ fn named_plan(recipes: [Recipe], edit rng: random.Rng) -> Named {
       (line, right, line),
     ]
     for (watched, other, margin) in choices {
-      if rng.chance(0.2) { continue }
-      name = "{names[watched]} against {names[other]} by {margin.map(at => names[at]) else "none"}"
-      watch = plan.watch(watched, other, margin)
-      watches.push(Watched { name, watch, line: watched, other, margin })
+      lines = "{names[watched]} against {names[other]} by {margin.map(at => names[at]) else "none"}"
+      for quiet_time in [0, 1, 4] {
+        if rng.chance(0.2) { continue }
+        name = "{lines} quiet for {quiet_time}"
+        watch = plan.watch(watched, other, margin, quiet_time)
+        watches.push(Watched { name, watch, line: watched, other, margin, quiet_time })
+      }
     }
   }
 
@@ -380,6 +392,7 @@ fn Model.forget_all_but(edit self, named: Named) {
   @given.retain((name, _) => names.has(name))
   @warm.retain(name => names.has(name))
   @sides.retain((name, _) => names.has(name))
+  @crossed_at.retain((name, _) => names.has(name))
 }
 
 // This is README.md's table, less the values that a line has already been given.
@@ -416,9 +429,15 @@ fn Model.expect_values(edit self, named: Named, report: Report) {
   }
 }
 
-fn Model.expect_crossings(edit self, named: Named, report: Report) {
+fn Model.expect_crossings(edit self, named: Named, report: Report, number: Int) {
   before = copy @sides
+  crossed_before = copy @crossed_at
   for watched in named.watches {
+    if crossed_before.get(watched.name) is some(last) and number - last <= watched.quiet_time {
+      expect report.crossing(watched.watch) is none
+      continue
+    }
+
     var wanted: Direction? = none
     margin: F64? = if watched.margin is some(line) { report.value(line) } else { 0.0 }
     if report.value(watched.line) is some(a)
@@ -433,6 +452,7 @@ fn Model.expect_crossings(edit self, named: Named, report: Report) {
     }
 
     expect report.crossing(watched.watch) == wanted
+    if wanted is not none { @crossed_at[watched.name] = number }
   }
 }
 
@@ -473,7 +493,7 @@ test "through a run of changed plans, what's kept is as it would have been, and 
 
       if mark is :final {
         model.expect_values(named, report)
-        model.expect_crossings(named, report)
+        model.expect_crossings(named, report, network.final_count)
       }
 
       model.expect_readings_left(named, network)

@@ -1,5 +1,6 @@
 // Watches that have a quiet time. Each is of the readings against the constant 10.
 import averages { Direction, Network, Plan, QuietTime, Watch }
+import codec
 
 fn watch_ten(edit plan: Plan, quiet_time: QuietTime?) -> Watch {
   ten = plan.constant(10.0)
@@ -82,4 +83,52 @@ test "a line that went across in a quiet time crosses after it, and that starts 
 
 test "a line that's back or level by the end of a quiet time hasn't crossed" {
   expect crossings_of_ten(2, [5.0, 15.0, 5.0, 5.0, each(15.0, 10.0), 15.0]) == [(2, :up)]
+}
+
+fn save_after(quiet_time: QuietTime?, readings: [F64]) -> List<u8> {
+  var plan = Plan()
+  _ = watch_ten(edit plan, quiet_time)
+  var network = Network(plan)
+  for reading in readings { network.feed(reading, :final) }
+  network.save()
+}
+
+// Restores the save under a plan with a watch for each quiet time, and returns each one's
+// crossings.
+fn restored_crossings(
+  save: [u8],
+  quiet_times: [QuietTime?],
+  readings: [F64],
+) -> List<List<(Int, Direction)>> {
+  var plan = Plan()
+  watches = quiet_times.map(quiet_time => watch_ten(edit plan, quiet_time))
+  watches.map(watch => crossings(Network.restore(plan, save), watch, readings))
+}
+
+test "a restore keeps only the watch that has the same quiet time" {
+  expect restored_crossings(save_after(2, [5.0]), [3, 2, none], [15.0]) == [[], [(2, :up)], []]
+}
+
+// The package wrote this before it had quiet times, after the reading 5.
+const older_save = [
+  "a741565382e8f2bf0100000034000000000000008322b9b5c7d8c7016283fc0188450aeb0001e0c0ac8464c03b9f82",
+  "47751fd7e001c1b4ec1f00000000000024408247751fd7e001",
+]
+
+test "a watch that was saved before there were quiet times has one of 0, and is saved as it was" {
+  save = codec.from_hex(older_save.join("")) else panic("it's written in hex")
+  expect restored_crossings(save, [none, 0, 1], [15.0]) == [[(2, :up)], [(2, :up)], []]
+  expect save_after(each(0, none), [5.0]) == save
+}
+
+test "a kept watch has the rest of its quiet time, and a new one isn't quiet" {
+  save = save_after(3, [5.0, 15.0, 5.0])
+  expect restored_crossings(save, [3, 3, 4], [15.0, 5.0, 5.0])
+    == [[(6, :down)], [(6, :down)], [(5, :down)]]
+}
+
+test "the longest quiet time is kept, and told from the next longest" {
+  longest = Int.max_value()
+  save = save_after(longest, [15.0, 5.0])
+  expect restored_crossings(save, [longest, longest - 1], [15.0, 5.0]) == [[], [(4, :down)]]
 }
