@@ -29,6 +29,15 @@ fn sample(factor: F64 = 1.0, unit: F64 = 1.0) -> Sample {
   Sample { plan, lines }
 }
 
+// It's saved in version 2, once one of these watches has a side.
+fn quiet_sample() -> Sample {
+  var chosen = sample()
+  (readings, mean) = (chosen.plan.readings(), chosen.lines[0])
+  _ = chosen.plan.watch(readings, mean, quiet_time: 3)
+  _ = chosen.plan.watch(mean, readings, margin: mean, quiet_time: Int.max_value())
+  chosen
+}
+
 fn Sample.after(self, count: Int) -> Network {
   var network = Network(@plan)
   for reading in [1e100, 0.1, -3.0, 8.0, 2.5, 4.0][..count] { network.feed(reading, :final) }
@@ -65,7 +74,7 @@ test "a forged save with an awkward number anywhere in it is refused or harmless
 
 test "so is one with a few bytes changed, dropped or added" (seed: u32) {
   var rng = random.new(seed)
-  chosen = sample()
+  chosen = each(sample(), quiet_sample())
   save = chosen.after(rng.below(7)).save()
   for _ in 0..100 {
     var body = copy open(save)
@@ -108,6 +117,15 @@ test "a forged count can't overflow at a reading" {
   chosen = sample()
   final_count = each(0, 1 << 55, Size.largest() - 1, Size.largest())
   chosen.expect_harmless(bytes.encode(Snapshot { ..snapshot_of(chosen.after(4)), final_count }))
+}
+
+test "a forged save can't keep a watch quiet for longer than its quiet time" {
+  chosen = quiet_sample()
+  var forged = snapshot_of(chosen.after(4))
+  forged.quiet_watches.value_at(0).quiet_left = 3
+  _ = Network.restore(chosen.plan, forged.sealed())
+  forged.quiet_watches.value_at(0).quiet_left = each(4, Int.max_value())
+  expect Network.restore(chosen.plan, forged.sealed()) fails :damaged
 }
 
 test "a save keeps within its size, even with a starting sum that has digits at every size" {

@@ -1,12 +1,12 @@
-// Saves and restores windows of a million values, a chain of 100,000 lines, and a plan that has one
-// long line 100,000 times.
+// Saves and restores windows of a million values, a chain of 100,000 lines, a plan that has one
+// long line 100,000 times, and 100,000 watches that are quiet.
 import averages { Line, Network, Plan }
 import random
 
 const long = 1_000_000
 const many = 100_000
 
-type Fault = too_large(Int) | different_value | different_save
+type Fault = too_large(Int) | different_value | different_save | wrong_crossing
 
 fn feed_noise(edit network: Network, count: Int) {
   var rng = random.new(count)
@@ -68,8 +68,27 @@ fn repeated_line() {
   check(network, often, pairs, 10 * long + 1_000 * 2)
 }
 
+// They all cross up at the second reading, and then their line stays below.
+fn quiet_watches() {
+  var plan = Plan()
+  ten = plan.constant(10.0)
+  watches = List.filled_by(many, at => plan.watch(plan.readings(), ten, quiet_time: at))
+  var network = Network(plan)
+  for reading in [5.0, 15.0] { network.feed(reading, :final) }
+  for waited in 0..3 {
+    save = network.save()
+    if save.size > 1_000 * many { fail Fault.too_large(save.size) }
+    network = Network.restore(plan, save)
+    report = network.feed(5.0, :final)
+    for quiet_time, watch in watches {
+      if (report.crossing(watch) == :down) != (quiet_time == waited) { fail Fault.wrong_crossing }
+    }
+  }
+}
+
 fn main() {
   long_windows()
   long_chain()
   repeated_line()
+  quiet_watches()
 }

@@ -121,8 +121,15 @@ test "a watch that was saved before there were quiet times has one of 0, and is 
   expect save_after(each(0, none), [5.0]) == save
 }
 
+// Users hold saves like this one, so it has to go on being read.
+const version_2 = [
+  "a741565336235fdb020000003f0000000000000084314d22b9b5c7d8c7626283fc0188450aeb0001e00382e44916dc",
+  "c0634802036064c03b9f8247751fd7e001c1b4ec1f00000000000024408247751fd7e001",
+]
+
 test "a kept watch has the rest of its quiet time, and a new one isn't quiet" {
   save = save_after(3, [5.0, 15.0, 5.0])
+  expect codec.hex(save) == version_2.join("")
   expect restored_crossings(save, [3, 3, 4], [15.0, 5.0, 5.0])
     == [[(6, :down)], [(6, :down)], [(5, :down)]]
 }
