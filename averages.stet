@@ -8,7 +8,6 @@ must only panic explicitly
 
 part handles, plan, saves
 
-import bytes
 import xxh { xxh64 }
 import ./crossings { Watcher }
 import ./envelope

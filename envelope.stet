@@ -35,7 +35,7 @@ RestoreError is Shown {
 }
 
 pub fn seal(body: [u8], version: Version = latest_version) -> List<u8> {
-  claim is_sealed(result) and result[body_at..] == body
+  claim is_sealed(result) and version_of(result) == version and result[body_at..] == body
 
   checked = concat([version.le_bytes(), u64(body.size).le_bytes(), body])
   concat([signature.le_bytes(), crc32(0, checked).le_bytes(), checked])
@@ -49,13 +49,15 @@ pub fn open(save: [u8]) -> [u8] fails RestoreError {
   claim (fails :unknown_version(_)) == (is_intact(save) and not has_known_version(save))
 
   if save.le32(0) != signature { fail :not_a_save }
-  version = save.le32(version_at) else fail :damaged
+  version = version_of(save) else fail :damaged
   if save.le32(checksum_at) != crc32(0, save[version_at..]) { fail :damaged }
   if Version.of(version) is none { fail :unknown_version(Int(version)) }
   size = save.le64(size_at) else fail :damaged
   if size != u64(save.size - body_at) { fail :damaged }
   save[body_at..]
 }
+
+pub fn version_of(save: [u8]) -> u32? { save.le32(version_at) }
 
 spec fn is_intact(save: [u8]) -> Bool {
   save.size >= size_at

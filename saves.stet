@@ -20,7 +20,7 @@ pub fn Network.restore(plan: Plan, save: [u8]) -> Network fails RestoreError {
     }
   }
 
-  saved = bytes.try_decode<Snapshot>(envelope.open(save)) else fail :damaged
+  saved = Snapshot.open(save)
   if saved.final_count > largest_saved_count { fail :damaged }
   (stages, watchers) = saved.resume(plan.stages, plan.watchers) else fail :damaged
   Network {

@@ -4,7 +4,7 @@
 // envelope a new version.
 import bytes { Bytes }
 import ./crossings { Direction, QuietTime, Watcher }
-import ./envelope
+import ./envelope { RestoreError }
 import ./smoothers/memory { Memory, Settings, memory_of, resumed, settings_of }
 import ./stages { Formula, Stage, in_step, reaches_hold }
 
@@ -19,7 +19,7 @@ pub data Snapshot {
 
 pub Snapshot is Bytes
 
-// This is only written, since it can be read as a Snapshot.
+// The body of a save in version 1.
 data SnapshotV1 { final_count: Size, lines: Map<Recipe, Progress>, sides: Map<Watched, Direction> }
 
 SnapshotV1 is Bytes
@@ -110,6 +110,14 @@ pub fn Snapshot.sealed(take self) -> List<u8> {
   if not @quiet_watches.is_empty() { return envelope.seal(bytes.encode(self)) }
   Snapshot { final_count, lines, sides, .. } = take self
   envelope.seal(bytes.encode(SnapshotV1 { final_count, lines, sides }), version: 1)
+}
+
+// Returns the snapshot that was sealed, in either version.
+pub fn Snapshot.open(save: [u8]) -> Snapshot fails RestoreError {
+  body = envelope.open(save)
+  if envelope.version_of(save) != 1 { return bytes.try_decode<Snapshot>(body) else fail :damaged }
+  SnapshotV1 { final_count, lines, sides } = bytes.try_decode<SnapshotV1>(body) else fail :damaged
+  Snapshot { final_count, lines, sides }
 }
 
 fn progress_of(stage: Stage, age: Size) -> Progress {

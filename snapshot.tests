@@ -2,9 +2,9 @@
 import codec
 import random
 import ./averages { Line, Network, Plan }
-import ./envelope { open, seal }
+import ./envelope { Version, open, seal }
 
-data Sample { plan: Plan, lines: List<Line> }
+data Sample { plan: Plan, lines: List<Line>, version: Version = 1 }
 
 // It has every kind of line, on a source whose reach is 1e100 times `factor` times `unit`.
 fn sample(factor: F64 = 1.0, unit: F64 = 1.0) -> Sample {
@@ -35,7 +35,7 @@ fn quiet_sample() -> Sample {
   (readings, mean) = (chosen.plan.readings(), chosen.lines[0])
   _ = chosen.plan.watch(readings, mean, quiet_time: 3)
   _ = chosen.plan.watch(mean, readings, margin: mean, quiet_time: Int.max_value())
-  chosen
+  Sample { ..chosen, version: 2 }
 }
 
 fn Sample.after(self, count: Int) -> Network {
@@ -45,7 +45,7 @@ fn Sample.after(self, count: Int) -> Network {
 }
 
 fn Sample.expect_harmless(self, body: [u8]) {
-  var network = Network.restore(@plan, seal(body)) catch :damaged { return }
+  var network = Network.restore(@plan, seal(body, @version)) catch :damaged { return }
   for reading in [1e100, 1e100, -1e100, 0.0, 5e-324, 0.1, 0.1, 0.1] {
     left = @lines.map(line => network.readings_left(line))
     report = network.feed(reading, :final)
@@ -92,9 +92,7 @@ test "so is one with a few bytes changed, dropped or added" (seed: u32) {
   }
 }
 
-fn snapshot_of(network: Network) -> Snapshot {
-  bytes.try_decode<Snapshot>(open(network.save())) else panic("a save holds a snapshot")
-}
+fn snapshot_of(network: Network) -> Snapshot { Snapshot.open(network.save()) }
 
 test "so is one whose lines have the progress of other lines, or of other times" (seed: u32) {
   var rng = random.new(seed)
@@ -109,14 +107,14 @@ test "so is one whose lines have the progress of other lines, or of other times"
       forged.lines.value_at(at) = Progress { is_warm: rng.chance(0.5), memory }
     }
 
-    chosen.expect_harmless(bytes.encode(forged))
+    chosen.expect_harmless(open(forged.sealed()))
   }
 }
 
 test "a forged count can't overflow at a reading" {
   chosen = sample()
   final_count = each(0, 1 << 55, Size.largest() - 1, Size.largest())
-  chosen.expect_harmless(bytes.encode(Snapshot { ..snapshot_of(chosen.after(4)), final_count }))
+  chosen.expect_harmless(open(Snapshot { ..snapshot_of(chosen.after(4)), final_count }.sealed()))
 }
 
 test "a forged save can't keep a watch quiet for longer than its quiet time" {
