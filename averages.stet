@@ -175,12 +175,20 @@ pub fn Report.pending_crossing(self, watch: Watch) -> Direction? {
 
 internal spec fn Plan.has_watch(self, watch: Watch) -> Bool { @handles.has_watch(watch) }
 
-// Whether the plan has this watch, on these lines and with this margin.
-internal spec fn Plan.watches(self, watch: Watch, line: Line, other: Line, margin: Line?) -> Bool {
+// Whether the plan has this watch, on these lines and with this margin and quiet time.
+internal spec fn Plan.watches(
+  self,
+  watch: Watch,
+  line: Line,
+  other: Line,
+  margin: Line?,
+  quiet_time: Int,
+) -> Bool {
   watch.index < @watchers.size
     and @watchers[watch.index].line == line.index
     and @watchers[watch.index].other == other.index
     and @watchers[watch.index].margin == margin?.index
+    and @watchers[watch.index].quiet_time == quiet_time
 }
 
 // Whether the network works the line out from this one.
@@ -190,6 +198,15 @@ internal spec fn Network.has_input(self, line: Line, input: Line) -> Bool {
 
 // Which side of the other line the watched one counts as being on.
 internal spec fn Network.side(self, watch: Watch) -> Direction? { @watchers.get(watch.index)?.side }
+
+internal spec fn Network.quiet_time(self, watch: Watch) -> Int? {
+  @watchers.get(watch.index)?.quiet_time
+}
+
+// For how many more final readings the watch is quiet.
+internal spec fn Network.quiet_left(self, watch: Watch) -> Int? {
+  @watchers.get(watch.index)?.quiet_left
+}
 
 // Whether the network has this watch, on these lines, with this margin and at this side.
 internal spec fn Network.is_watching(

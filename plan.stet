@@ -15,6 +15,7 @@ pub type Plan { stages: List<Stage>, watchers: List<Watcher> = [], handles: Hand
   claim every stage in @stages { stage.warm_up >= 1 }
   claim reaches_hold(@stages) and @stages[0].reach == 1e100
   claim every watcher in @watchers { watcher.is_within(@stages.size) and watcher.side is none }
+  claim every watcher in @watchers { watcher.quiet_left == 0 }
   claim every pub method {
     if fails { identical(self, old self) }
   }
@@ -283,7 +284,7 @@ pub fn Plan.watch(
   require @has(line), @has(other)
   require if margin is some(given) { @has(given) }
 
-  claim @has_watch(result) and @watches(result, line, other, margin)
+  claim @has_watch(result) and @watches(result, line, other, margin, quiet_time)
 
   @watchers.push(Watcher {
     line: line.index,

@@ -1,6 +1,6 @@
 // Laws about whole runs of readings. This file is only here for its proofs, and uses only the calls
 // that a user has.
-import ./averages { Direction, Line, Mark, Network, Plan, Watch }
+import ./averages { Direction, Line, Mark, Network, Plan, QuietTime, Watch }
 import ./envelope
 import ./stages
 
@@ -95,8 +95,8 @@ pub fn crossings_alternate(
   reported
 }
 
-// A network watches what its plan asks for, so the next two laws apply to it. A watch starts with
-// no side, unless it's restored.
+// A network watches what its plan asks for, so the laws below apply to it. A watch starts with no
+// side and isn't quiet, unless it's restored.
 pub fn watches_are_as_planned(
   plan: Plan,
   save: [u8]?,
@@ -104,18 +104,55 @@ pub fn watches_are_as_planned(
   line: Line,
   other: Line,
   margin: Line?,
+  quiet_time: QuietTime,
 ) -> ProofOnly<Bool> {
-  proved require plan.watches(watch, line, other, margin)
+  proved require plan.watches(watch, line, other, margin, quiet_time)
 
   claim if succeeds { result } else { save is not none }
 
   network = if save is some(bytes) { Network.restore(plan, bytes) } else { Network(plan) }
   spec side = if save is none { none } else { network.side(watch) }
-  proof_only(network.is_watching(watch, line, other, margin, side))
+  proof_only(
+    network.is_watching(watch, line, other, margin, side)
+      and network.quiet_time(watch) == quiet_time
+      and (save is not none or network.quiet_left(watch) == 0)
+  )
 }
 
-// With no margin, any gap counts. A crossing is reported exactly when a final reading shows the two
-// lines in the opposite order from the last final reading at which they differed.
+// Nobody is flooded. Whatever the lines do, no crossing is reported or pending until as many final
+// readings as the quiet time have followed the last one that was reported.
+pub fn alerts_are_kept_apart(
+  take network: Network,
+  watch: Watch,
+  quiet_time: QuietTime,
+  inputs: [Input],
+) -> Bool {
+  proved require network.quiet_time(watch) == quiet_time
+
+  claim result
+
+  var has_crossed = false, finals_since = 0
+  for input in inputs {
+    invariant network.quiet_time(watch) == quiet_time
+    invariant if has_crossed {
+      network.quiet_left(watch) == max(quiet_time - finals_since, 0)
+    }
+
+    report = network.feed(input.reading, input.mark) catch _ { continue }
+    alert = report.crossing(watch) else report.pending_crossing(watch)
+    if alert is not none and has_crossed and finals_since < quiet_time { return false }
+    if input.mark is :final { finals_since += 1 }
+    if report.crossing(watch) is not none {
+      has_crossed = true
+      finals_since = 0
+    }
+  }
+
+  true
+}
+
+// With no margin or quiet time, any gap counts. A crossing is reported exactly when a final reading
+// shows the two lines in the opposite order from the last final reading at which they differed.
 pub fn crossings_match_values(
   take network: Network,
   watch: Watch,
@@ -125,12 +162,13 @@ pub fn crossings_match_values(
   inputs: [Input],
 ) -> Bool {
   proved require network.is_watching(watch, line, other, none, first_side)
+  proved require network.quiet_time(watch) == 0
 
   claim result
 
   var side = first_side
   for input in inputs {
-    invariant network.is_watching(watch, line, other, none, side)
+    invariant network.is_watching(watch, line, other, none, side) and network.quiet_time(watch) == 0
 
     report = network.feed(input.reading, input.mark) catch _ { continue }
     var wanted: Direction? = none
@@ -146,9 +184,9 @@ pub fn crossings_match_values(
   true
 }
 
-// With a margin, readings are ignored until all three lines have values. Then the first final one
-// at which the two differ sets the side. After that, a crossing is reported exactly when the gap is
-// past the margin on the opposite side, and nothing else changes the side.
+// With just a margin, readings are ignored until all three lines have values. Then the first final
+// one at which the two differ sets the side. After that, a crossing is reported exactly when the
+// gap is past the margin on the opposite side, and nothing else changes the side.
 pub fn crossings_pass_the_margin(
   take network: Network,
   watch: Watch,
@@ -159,12 +197,14 @@ pub fn crossings_pass_the_margin(
   inputs: [Input],
 ) -> Bool {
   proved require network.is_watching(watch, line, other, margin, first_side)
+  proved require network.quiet_time(watch) == 0
 
   claim result
 
   var side = first_side
   for input in inputs {
     invariant network.is_watching(watch, line, other, margin, side)
+      and network.quiet_time(watch) == 0
 
     report = network.feed(input.reading, input.mark) catch _ { continue }
     var wanted: Direction? = none
@@ -179,6 +219,54 @@ pub fn crossings_pass_the_margin(
       }
 
       side = wanted else side
+    }
+
+    if report.crossing(watch) != wanted { return false }
+  }
+
+  true
+}
+
+// With a quiet time, those rules hold at every final reading but the quiet ones, which report
+// nothing and leave the side alone. Only a crossing starts a quiet time.
+pub fn crossings_wait_out_the_quiet_time(
+  take network: Network,
+  watch: Watch,
+  line: Line,
+  other: Line,
+  margin: Line?,
+  quiet_time: QuietTime,
+  first_side: Direction?,
+  first_wait: QuietTime,
+  inputs: [Input],
+) -> Bool {
+  proved require network.is_watching(watch, line, other, margin, first_side)
+  proved require network.quiet_time(watch) == quiet_time, network.quiet_left(watch) == first_wait
+
+  claim result
+
+  var side = first_side, wait: Int = first_wait
+  for input in inputs {
+    invariant network.is_watching(watch, line, other, margin, side)
+    invariant network.quiet_time(watch) == quiet_time and network.quiet_left(watch) == wait
+
+    report = network.feed(input.reading, input.mark) catch _ { continue }
+    shown_margin: F64? = if margin is some(given) { report.value(given) } else { 0.0 }
+    var wanted: Direction? = none
+    if input.mark is :final and wait > 0 {
+      wait -= 1
+    } else if input.mark is :final
+        and report.value(line) is some(a)
+        and report.value(other) is some(b)
+        and shown_margin is some(size) {
+      if side == :down and a - b > size.abs() { wanted = :up }
+      if side == :up and a - b < -size.abs() { wanted = :down }
+      if side is none and a != b {
+        side = if a > b { :up } else { :down }
+      }
+
+      side = wanted else side
+      if wanted is not none { wait = quiet_time }
     }
 
     if report.crossing(watch) != wanted { return false }
@@ -216,10 +304,11 @@ pub fn a_zero_margin_is_none(
   line: Line,
   other: Line,
   margin: Line,
+  quiet_time: QuietTime,
   inputs: [Input],
 ) -> Bool {
-  proved require plan.watches(plain, line, other, none)
-  proved require plan.watches(with_margin, line, other, margin)
+  proved require plan.watches(plain, line, other, none, quiet_time)
+  proved require plan.watches(with_margin, line, other, margin, quiet_time)
 
   claim result
 
@@ -227,6 +316,8 @@ pub fn a_zero_margin_is_none(
   for input in inputs {
     invariant network.is_watching(plain, line, other, none, network.side(plain))
     invariant network.is_watching(with_margin, line, other, margin, network.side(plain))
+    invariant network.quiet_time(with_margin) == network.quiet_time(plain)
+    invariant network.quiet_left(with_margin) == network.quiet_left(plain)
 
     report = network.feed(input.reading, input.mark) catch _ { continue }
     if report.value(margin) != 0.0 { return true }
