@@ -118,8 +118,9 @@ pub fn Network.feed(edit self, reading: F64, mark: Mark) -> ignorable Report fai
   }
 
   claim if succeeds and mark is :final {
-    @watchers.size == old @watchers.size
-      and every at, watcher in old @watchers { @watchers[at] == watcher.after(result.values) }
+    @watchers.size == old @watchers.size and every at, watcher in old @watchers {
+      @watchers[at] == watcher.after(result.values, result.turns[at])
+    }
   }
 
   if not is_in_range(reading) { fail BadReading { reading } }
@@ -127,7 +128,7 @@ pub fn Network.feed(edit self, reading: F64, mark: Mark) -> ignorable Report fai
   turns = @watchers.map(watcher => watcher.crossing_at(values))
   if mark is :final {
     keep(edit @stages, values, proof_only(@age))
-    for edit watcher in @watchers { watcher = watcher.after(values) }
+    for at, edit watcher in @watchers { watcher = watcher.after(values, turns[at]) }
     @final_count += 1
     @age += 1
   }

@@ -34,13 +34,13 @@ pub fn Watcher.crossing_at(self, values: [F64?]) -> Direction? {
 }
 
 // Returns the watcher as it is once these values are final.
-pub fn Watcher.after(self, values: [F64?]) -> Watcher {
-  proved require @is_within(values.size)
+pub fn Watcher.after(self, values: [F64?], crossing: Direction?) -> Watcher {
+  proved require @is_within(values.size), crossing == @crossing_at(values)
 
   // The side stays as it was last reported, or the next crossing could go the same way again.
   if @quiet_left > 0 { return Watcher { ..self, quiet_left: @quiet_left - 1 } }
   if @side is none { return Watcher { ..self, side: @side_at(values) } }
-  side = @crossing_at(values) else return self
+  side = crossing else return self
   Watcher { ..self, side, quiet_left: @quiet_time }
 }
 
