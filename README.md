@@ -49,7 +49,7 @@ Each of these calls on a `Plan` returns a `Line`, which can be the input of any 
 | `scaled(source, factor)` | The source times a number | w |
 | `bands(middle, spread, width)` | Two lines, `.lower` and `.upper`, each the size of width × spread from the middle | w |
 
-`plan.warm_up(line)` returns a warm-up, and `plan.watch(line, other)` asks for a pair's crossings. To ignore small gaps, give the watch a [margin](#margins). Familiar indicators take a few lines:
+`plan.warm_up(line)` returns a warm-up, and `plan.watch(line, other)` asks for a pair's crossings. To ignore small gaps, give the watch a [margin](#margins), and to space its crossings out, a [quiet time](#quiet-times). Familiar indicators take a few lines:
 
 ```stet
 price = plan.readings()
@@ -99,6 +99,22 @@ A margin is any line of the plan, such as a constant, a share of the price or a 
 
 **A real crossing is reported only once it passes the margin, and never if it doesn't.** So choose the smallest margin that covers the gaps that you don't care about. And if two lines start out level on paper, rounding may set their first side. Their first real move is then a crossing only if it goes the other way.
 
+### Quiet times
+A load that jumps between 20 and 95 crosses a threshold of 80 at every reading. This watch reports the first crossing at once, and then at most one in every 11 final readings:
+
+```stet
+limit = plan.constant(80.0)
+overload = plan.watch(plan.readings(), limit, quiet_time: 10)
+```
+A quiet time is a number of final readings, from 0 to the largest Int, so check one from outside with `QuietTime.of(n)`. One of 0 is the same as none. It has no effect on any line, or on any other watch.
+- After the watch reports a crossing, it reports none at that many of the following final readings. With a quiet time of 3, a crossing at reading 2 means that the next comes at reading 6 at the earliest. A provisional reading that stands for a quiet one has no crossing pending.
+- Only a reported crossing starts a quiet time. A pending one doesn't, and nor does the reading that sets the first side. Provisional and refused readings don't use one up.
+- The side doesn't change while the watch is quiet, so crossings still alternate.
+
+**A line that goes across in a quiet time is reported late, and never if it comes back in time.** If it's still across at the first reading afterward, and past any margin, it crosses then, and that starts another quiet time.
+
+Choose a margin if the gaps that you don't care about are *small*, as when a figure hovers at a threshold. A large move is still reported at once, however often it comes. Choose a quiet time if crossings come *too often* whatever their size, as when a figure swings widely, and you can wait that long to hear of the next. A watch can have both, as in `plan.watch(load, limit, margin: slack, quiet_time: 10)`.
+
 ## Saving and restoring
 `network.save()` returns bytes for you to store, and changes nothing. `Network.restore(plan, save)` returns a network with that plan's lines and watches, and the saved count of final readings. Here a dashboard restarts, and gains a line:
 
@@ -134,7 +150,7 @@ fell below the mean
 ```
 - A line is *kept* if the saved network had one of the same kind, with the same numbers, from the same inputs in the same order, all the way back to the readings. It doesn't matter where or how often either plan has it. It carries on to the last bit, even partway through its warm-up.
 - Any other line is *new*, and sees only what its inputs show after the restore. Its readings left are as in the table of warm-ups, where w is the most that any of its inputs has left, and at least 1. `plan.warm_up` still answers for a network that's started afresh.
-- A watch is kept, with its side, if the saved network watched the same line against the same other line, with the same margin or likewise with none. Any other watch has no side yet, even on kept lines.
+- A watch is kept, with its side and what's left of its quiet time, if the saved network watched the same line against the same other line, with the same margin and quiet time, or likewise with none. Any other watch has no side yet and isn't quiet, even on kept lines.
 - Whatever the plan leaves out is forgotten, and is new if a later plan brings it back.
 
 A save depends only on the plans and final readings that the network has had, and can be restored any number of times, on any machine. It takes at most 10 bytes for each value in a line's window, plus 1,000 for each line and watch. An exponential average has no window. Restoring takes time and memory in proportion to the save and the plan, or fails with a `RestoreError`:
@@ -145,6 +161,8 @@ A save depends only on the plans and final readings that the network has had, an
 | `:damaged` | The save was cut short, added to or changed |
 | `:unknown_version(n)` | The checksum is good, but this package doesn't know that version of the format |
 
+Saves from before there were quiet times still restore. A network with no quiet times saves the same bytes as it did then, in version 1 of the format. Once a watch with a quiet time has a side, the save is in version 2, which an older build refuses with `:unknown_version(2)`.
+
 **A save's checksum only notices accidents.** It's a CRC-32, which misses about 1 in 4 billion random changes to many bytes, and anyone can forge it. A forged save can make a network show wrong values and crossings, though it can't make one panic or show an infinite or NaN value. So if others can write to your saves, sign them. A count of over 2^55 final readings is taken for damage, which leaves a forged one no way to overflow.
 
 ## What's proved
@@ -152,9 +170,10 @@ For every network, restored or not, and every run of readings (proved.stet has t
 - Any number of provisional readings followed by a final one leaves exactly the state, and gives exactly the report, that the final one alone would.
 - A provisional reading shows the values that it would if it were final, and has that reading's crossings as pending.
 - Warm-ups are as in the table, so none is shorter than an input's. A line has no value before the reading that its count of readings left names, and has one at every reading from then on. In a network that's started afresh, that's its warm-up. No line has a value while an input has none.
-- Upward and downward crossings alternate, whatever a margin does. A report that has an upward one, even pending, shows the line above the other, and one that has a downward one shows it below.
-- With no margin, a crossing is reported exactly when a final reading shows the lines in the opposite order from the last final reading at which they differed. A restored watch starts from the side that it was restored with.
-- With a margin, a watch reports every crossing that the rules above give from the values shown, and no other. In a network that's started afresh, a margin that shows 0 at every reading gives the same crossings as none.
+- Upward and downward crossings alternate, whatever the margin and the quiet time are. A report that has an upward one, even pending, shows the line above the other, and one that has a downward one shows it below.
+- With no margin or quiet time, a crossing is reported exactly when a final reading shows the lines in the opposite order from the last final reading at which they differed. A restored watch starts from the side that it was restored with.
+- Between any two crossings that a watch reports, there are at least as many final readings as its quiet time, and nothing is pending until they have passed.
+- With a margin, a quiet time or both, a watch reports every crossing that the rules above give from the values shown, and no other. A quiet time of 0 gives the same crossings as none. In a network that's started afresh, a margin that shows 0 at every reading gives the same crossings as none.
 - A reading is refused exactly when it's NaN or beyond ±1e100. A refused reading changes no network, and a refused line changes no plan.
 - A plan refuses a line for the reasons above and no others, and each reach is as described. The `PlanError` names a reason that applies, and a refusal that holds a number holds the one that was given.
 - A network and its reports take every line and watch that the plan had when it started.
@@ -165,7 +184,7 @@ For saves, under any plan:
 - A save that's cut short, added to at its end or changed in any one byte is refused. A changed byte is never taken for an unknown version.
 - A restore that succeeds has the saved count of final readings. Each line that it finds to be new has been given no values, and has the readings left that the table gives.
 
-That a true save is accepted, that just the right lines and watches are kept, and that they carry on exactly where they were, is only tested. So alternation is proved between restores, and tested across them.
+That a true save is accepted, that just the right lines and watches are kept, and that they carry on exactly where they were, is only tested. So alternation and quiet times are proved between restores, and tested across them.
 
 Two parts of the formulas are proved too: an exponential weight is 2 / (n + 1) to 15 digits at every period, and values leave a window in the order that they came, only once it's full. That the averages use those parts rightly is only tested, since the prover can't follow an exact sum.
 
@@ -186,10 +205,11 @@ tests/accuracy.tests compares the averages and the deviation with exact arithmet
 | Deviation | Under 2 last places. A steady figure's is exactly 0 |
 
 - test/long_run.stet runs 3.6 million readings at periods of 7 and 1,000,000, and expects exact values on a climb before and after a stretch of wild ones.
-- tests/model.tests compares generated networks, at short periods, with the textbook formulas, and tries each of their lines as a margin, against the gap that a difference line shows.
+- tests/model.tests compares generated networks, at short periods, with the textbook formulas, and tries each of their lines as a margin, against the gap that a difference line shows. It does the same for quiet times, with and without a margin.
 - tests/margins.tests has examples of each rule for margins, the MACD's climb, and margins from 5e-324 to 5e139.
-- tests/mixups.tests uses lines and watches with plans that differ from their own in one kind, input, number or margin.
+- tests/quiet_times.tests has examples of each rule for quiet times, and holds a save from before there were any and one in version 2.
+- tests/mixups.tests uses lines and watches with plans that differ from their own in one kind, input, number, margin or quiet time.
 - tests/overflow.tests takes each kind of line up to the limit of 1e140, and tries to pass it.
 - tests/saves.tests has examples of each rule for saves. tests/model.tests also restores under a run of changing plans, and compares every line and watch with a model, and each kept one bit for bit with the network that was saved. smoothers/memory.tests rebuilds each kind of average before every value, at every size.
 - snapshot.tests forges saves with good checksums, and holds a save that later builds have to read.
-- test/large_save.stet restores windows of a million values, a chain of 100,000 averages, and a plan that has one long line 100,000 times.
+- test/large_save.stet restores windows of a million values, a chain of 100,000 averages, a plan that has one long line 100,000 times, and 100,000 watches with different quiet times.
