@@ -166,27 +166,38 @@ Saves from before there were quiet times still restore. A network with no quiet 
 **A save's checksum only notices accidents.** It's a CRC-32, which misses about 1 in 4 billion random changes to many bytes, and anyone can forge it. A forged save can make a network show wrong values and crossings, though it can't make one panic or show an infinite or NaN value. So if others can write to your saves, sign them. A count of over 2^55 final readings is taken for damage, which leaves a forged one no way to overflow.
 
 ## What's proved
-For every network, restored or not, and every run of readings (proved.stet has the laws):
+These hold for every run of readings, in a network that's started afresh or restored, even from a forged save. proved.stet has the laws.
+
+Readings and lines:
 - Any number of provisional readings followed by a final one leaves exactly the state, and gives exactly the report, that the final one alone would.
 - A provisional reading shows the values that it would if it were final, and has that reading's crossings as pending.
-- Warm-ups are as in the table, so none is shorter than an input's. A line has no value before the reading that its count of readings left names, and has one at every reading from then on. In a network that's started afresh, that's its warm-up. No line has a value while an input has none.
-- Upward and downward crossings alternate, whatever the margin and the quiet time are. A report that has an upward one, even pending, shows the line above the other, and one that has a downward one shows it below.
-- With no margin or quiet time, a crossing is reported exactly when a final reading shows the lines in the opposite order from the last final reading at which they differed. A restored watch starts from the side that it was restored with.
-- Between any two crossings that a watch reports, there are at least as many final readings as its quiet time, and nothing is pending until they have passed.
-- With a margin, a quiet time or both, a watch reports every crossing that the rules above give from the values shown, and no other. A quiet time of 0 gives the same crossings as none. In a network that's started afresh, a margin that shows 0 at every reading gives the same crossings as none.
-- A reading is refused exactly when it's NaN or beyond ±1e100. A refused reading changes no network, and a refused line changes no plan.
-- A plan refuses a line for the reasons above and no others, and each reach is as described. The `PlanError` names a reason that applies, and a refusal that holds a number holds the one that was given.
-- A network and its reports take every line and watch that the plan had when it started.
-- Every value in a report is a number within ±1e140, and so never infinite or NaN. For sums, differences, scaled lines and bands, that's proved from their arithmetic. For averages and deviations, it rests on the first check below.
+- A reading is refused exactly when it's NaN or beyond ±1e100, and one that's refused changes nothing.
+- A line has no value before the reading that `readings_left` names, and has one at every reading from then on. In a network that's started afresh, that's its warm-up.
+- No line has a value while one of its inputs has none. After a restore, this relies on each line still having the inputs that the plan gave it, which is only tested.
+- Every value in a report is within ±1e140, and so is never infinite or NaN. For averages and deviations, that's because each value is [checked at run time](#whats-checked-at-run-time).
 
-For saves, under any plan:
-- Restoring never panics, whatever the bytes are. The laws above hold of any network that it gives, even from a forged save, and no line has more readings left than its plan's warm-up.
+Crossings:
+- A watch reports every crossing that the rules for [margins](#margins) and [quiet times](#quiet-times) give from the values shown, and no other.
+- With no margin and a quiet time of 0, it reports one exactly when a final reading shows the lines in the opposite order from the last final reading at which they differed. That a watch with no quiet time gets one of 0 is only tested.
+- Upward and downward crossings alternate, whatever the margin and the quiet time are.
+- A report with an upward crossing, even a pending one, shows the line above the other. One with a downward crossing shows it below.
+- After a crossing, no other is reported or pending until as many final readings as the quiet time have passed.
+- In a network that's started afresh, a margin that shows 0 at every reading gives the same crossings as none.
+
+Plans:
+- Warm-ups are as in the table, and reaches are as described below it.
+- A plan refuses a line for the reasons under [Planning](#planning) and no others, and is then unchanged. The `PlanError` names a reason that applies. It and `BadReading` hold the very number that was refused, if they hold one.
+- A network and its reports accept every line and watch that the plan had when the network started.
+
+Saves, under any plan:
+- Restoring never panics, whatever the bytes are.
 - A save that's cut short, added to at its end or changed in any one byte is refused. A changed byte is never taken for an unknown version.
-- A restore that succeeds has the saved count of final readings. Each line that it finds to be new has been given no values, and has the readings left that the table gives.
+- A restored network has the saved count of final readings, and no line has more readings left than its warm-up in the plan.
+- A line that a restore treats as new starts empty, with the readings left that the table gives.
 
-That a true save is accepted, that just the right lines and watches are kept, and that they carry on exactly where they were, is only tested. So alternation and quiet times are proved between restores, and tested across them.
+**What a restore carries over is only tested:** that a true save is accepted, that just the right lines and watches are kept, that they carry on exactly where they were, and that a new watch has no side and isn't quiet. So the rules for crossings are proved from one restore to the next, and tested across them.
 
-Two parts of the formulas are proved too: an exponential weight is 2 / (n + 1) to 15 digits at every period, and values leave a window in the order that they came, only once it's full. That the averages use those parts rightly is only tested, since the prover can't follow an exact sum.
+**The lines' formulas are only tested,** apart from two pieces. An exponential weight is proved to be 2 / (n + 1) to 15 digits at every period, and values are proved to leave a window in the order that they came, only once it's full.
 
 ## What's checked at run time
 - Each value of an average or a deviation is held to its line's reach, which rounding could pass by a last digit. A bug that made one NaN, or more than twice that reach, would panic in `feed`, before the network changed.
@@ -194,7 +205,11 @@ Two parts of the formulas are proved too: an exponential weight is 2 / (n + 1) t
 - A period is at least 1, and no count overflows.
 
 ## What's only tested
-That each line is worked out from the inputs that it was given, by its formula; that the first of those checks never fails, even after a forged save; and that the second tells different lines apart. So are a save's size, that its bytes are always the same, and the cost of a restore.
+Besides what's named above, these are only tested:
+- Each line is worked out from the inputs that it was given.
+- The check on an average's or a deviation's value never panics, even after a forged save.
+- The hash tells different lines and watches apart.
+- A save keeps within its size, its bytes are always the same, and a restore takes time and memory in proportion.
 
 tests/accuracy.tests compares the averages and the deviation with exact arithmetic, at every power of 2 from 5e-324 to 2e139. It uses steady runs, values that differ only in their last digits, noise, climbs, spikes and mixed sizes. At some of those sizes it tries periods of up to 1,100. It allows these errors, where a *last place* is the gap between neighboring F64s:
 
