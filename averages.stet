@@ -172,6 +172,14 @@ pub fn Report.pending_crossing(self, watch: Watch) -> Direction? {
   if @mark is :provisional { @turns[watch.index] } else { none }
 }
 
+// Returns the side of the other line that the watched one counts as being on, or none until it has
+// one. A final reading gives the side after it, and a provisional one the side as it stood before.
+pub fn Report.side(self, watch: Watch) -> Direction? {
+  require @handles.has_watch(watch)
+
+  @crossing(watch)
+}
+
 // The rest of this file is for proofs, and is never compiled.
 
 internal spec fn Plan.has_watch(self, watch: Watch) -> Bool { @handles.has_watch(watch) }

@@ -1,0 +1,101 @@
+// What a report says of an overload that makes no crossing. Each watch is against the constant 80.
+import averages { Direction, Network, Plan, QuietTime, Watch }
+
+data Monitor { plan: Plan, watch: Watch }
+
+// It watches the readings, or their simple average if it's given a period.
+fn monitor(period: Int? = none, margin: F64? = none, quiet_time: QuietTime = 0) -> Monitor {
+  var plan = Plan()
+  load = period.map(n => plan.simple(plan.readings(), n)) else plan.readings()
+  slack = margin.map(size => plan.constant(size))
+  watch = plan.watch(load, plan.constant(80.0), slack, quiet_time)
+  Monitor { plan, watch }
+}
+
+// The side at each of some final readings, and each crossing with the number of its reading.
+data Heard { sides: List<Direction?>, crossings: List<(Int, Direction)> = [] }
+
+fn hear(edit network: Network, watch: Watch, readings: [F64]) -> Heard {
+  var heard = Heard { sides: [] }
+  for reading in readings {
+    report = network.feed(reading, :final)
+    heard.sides.push(report.side(watch))
+    if report.crossing(watch) is some(way) { heard.crossings.push((network.final_count, way)) }
+  }
+
+  heard
+}
+
+fn sides(count: Int, side: Direction?) -> List<Direction?> { List.filled(count, side) }
+
+test "an overload that's there from the start shows as a side, and not as a crossing" {
+  Monitor { plan, watch } = monitor()
+  (readings, wanted): (List<F64>, List<Direction?>) = each(
+    ([95.0, 95.0, 95.0], [:up, :up, :up]),
+    ([20.0, 20.0, 20.0], [:down, :down, :down]),
+    ([80.0, 95.0, 95.0], [none, :up, :up]),
+  )
+
+  var network = Network(plan)
+  expect hear(edit network, watch, readings) == Heard { sides: wanted }
+}
+
+test "a final reading gives the side after it, and a provisional one the side before" {
+  Monitor { plan, watch } = monitor()
+  var network = Network(plan)
+  expect network.feed(95.0, :provisional).side(watch) is none
+  expect hear(edit network, watch, [95.0, 95.0, 20.0, 80.0])
+    == Heard { sides: [:up, :up, :down, :down], crossings: [(3, :down)] }
+
+  guess = network.feed(95.0, :provisional)
+  expect guess.pending_crossing(watch) == :up and guess.side(watch) == :down
+  expect hear(edit network, watch, [95.0]) == Heard { sides: [:up], crossings: [(5, :up)] }
+}
+
+test "a side stays as it is within the margin" {
+  Monitor { plan, watch } = monitor(margin: 5.0)
+  var network = Network(plan)
+  expect hear(edit network, watch, [20.0, 85.0, 86.0, 75.0, 74.0])
+    == Heard { sides: [:down, :down, :up, :up, :down], crossings: [(3, :up), (5, :down)] }
+}
+
+test "an overload that begins while the margin warms up shows once it's warm" {
+  var plan = Plan()
+  margin = plan.deviation(plan.readings(), 20)
+  watch = plan.watch(plan.readings(), plan.constant(80.0), margin)
+  var network = Network(plan)
+  expect hear(edit network, watch, List.filled(5, 20.0) + List.filled(100, 95.0))
+    == Heard { sides: sides(19, none) + sides(86, :up) }
+}
+
+test "a kept watch has its side after a restart, and one with a new period finds its own" {
+  before = monitor(period: 60)
+  var network = Network(before.plan)
+  expect hear(edit network, before.watch, List.filled(100, 20.0))
+    == Heard { sides: sides(59, none) + sides(41, :down) }
+
+  save = network.save()
+  overload = List.filled(200, 95.0)
+  network = Network.restore(before.plan, save)
+  expect network.feed(95.0, :provisional).side(before.watch) == :down
+  expect hear(edit network, before.watch, overload)
+    == Heard { sides: sides(48, :down) + sides(152, :up), crossings: [(149, :up)] }
+
+  after = monitor(period: 30)
+  network = Network.restore(after.plan, save)
+  expect hear(edit network, after.watch, overload)
+    == Heard { sides: sides(29, none) + sides(171, :up) }
+}
+
+test "the sides show that the load fell between two ups, across a change of quiet time" {
+  before = monitor(quiet_time: 2)
+  var network = Network(before.plan)
+  expect hear(edit network, before.watch, [20.0, 95.0, 95.0, 95.0])
+    == Heard { sides: [:down, :up, :up, :up], crossings: [(2, :up)] }
+
+  after = monitor(quiet_time: 3)
+  network = Network.restore(after.plan, network.save())
+  expect network.feed(20.0, :provisional).side(after.watch) is none
+  expect hear(edit network, after.watch, [20.0, 20.0, 95.0])
+    == Heard { sides: [:down, :down, :up], crossings: [(7, :up)] }
+}
