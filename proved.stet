@@ -19,6 +19,7 @@ pub fn own_lines_are_accepted(plan: Plan, line: Line, watch: Watch, inputs: [Inp
     _ = network.readings_left(line)
     report = network.feed(input.reading, input.mark) catch _ { continue }
     _ = (report.value(line), report.crossing(watch), report.pending_crossing(watch))
+    _ = report.side(watch)
   }
 }
 
@@ -93,6 +94,35 @@ pub fn crossings_alternate(
   }
 
   reported
+}
+
+// Once a watch has a side, that side changes exactly when the watch reports a crossing, and to that
+// crossing's direction. A provisional reading gives it as it stood, even if that's none.
+pub fn only_crossings_change_a_side(
+  take network: Network,
+  watch: Watch,
+  first_side: Direction?,
+  inputs: [Input],
+) -> Bool {
+  proved require network.side(watch) == first_side
+
+  claim result
+
+  var side = first_side
+  for input in inputs {
+    invariant network.side(watch) == side
+
+    report = network.feed(input.reading, input.mark) catch _ { continue }
+    if report.crossing(watch) is some(direction) {
+      if side is none or side == direction or report.side(watch) != direction { return false }
+    } else if side is not none or input.mark is :provisional {
+      if report.side(watch) != side { return false }
+    }
+
+    side = report.side(watch)
+  }
+
+  true
 }
 
 // A network watches what its plan asks for, so the laws below apply to it. A watch starts with no
@@ -228,7 +258,8 @@ pub fn crossings_pass_the_margin(
 }
 
 // With a quiet time, those rules hold at every final reading but the quiet ones, which report
-// nothing and leave the side alone. Only a crossing starts a quiet time.
+// nothing and leave the side alone. Only a crossing starts a quiet time. Every report gives the
+// side that these rules have set.
 pub fn crossings_wait_out_the_quiet_time(
   take network: Network,
   watch: Watch,
@@ -269,7 +300,7 @@ pub fn crossings_wait_out_the_quiet_time(
       if wanted is not none { wait = quiet_time }
     }
 
-    if report.crossing(watch) != wanted { return false }
+    if report.crossing(watch) != wanted or report.side(watch) != side { return false }
   }
 
   true
@@ -294,6 +325,29 @@ pub fn alerts_are_never_backward(
   a = report.value(line) else return false
   b = report.value(other) else return false
   if alert is :up { a > b } else { a < b }
+}
+
+// No overload goes unseen, however it began. If the watch isn't quiet, a final report that shows
+// the line above the other by more than the margin has the side up. The same goes for one below.
+pub fn no_overload_goes_unseen(
+  take network: Network,
+  watch: Watch,
+  line: Line,
+  other: Line,
+  margin: Line?,
+  reading: F64,
+) -> Bool {
+  proved require network.is_watching(watch, line, other, margin, network.side(watch))
+  proved require network.quiet_left(watch) == 0
+
+  claim if succeeds { result }
+
+  report = network.feed(reading, :final)
+  a = report.value(line) else return true
+  b = report.value(other) else return true
+  size = if margin is some(given) { report.value(given) else return true } else { 0.0 }
+  told = report.side(watch)
+  if a - b > size.abs() { told == :up } else if a - b < -size.abs() { told == :down } else { true }
 }
 
 // A margin that has shown 0 at every reading has given the same crossings as none, pending or not.
@@ -345,6 +399,7 @@ pub fn restored_lines_are_accepted(
     _ = network.readings_left(line)
     report = network.feed(input.reading, input.mark) catch _ { continue }
     _ = (report.value(line), report.crossing(watch), report.pending_crossing(watch))
+    _ = report.side(watch)
   }
 }
 

@@ -165,6 +165,8 @@ test "no line or watch gets a wrong answer from another plan" {
     expect_no_wrong_answer(own.plan, other, plan => {
       run(plan).map(report => report.pending_crossing(watch))
     })
+
+    expect_no_wrong_answer(own.plan, other, plan => run(plan).map(report => report.side(watch)))
   }
 }
 

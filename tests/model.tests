@@ -456,6 +456,10 @@ fn Model.expect_crossings(edit self, named: Named, report: Report, number: Int) 
   }
 }
 
+fn Model.expect_sides(self, named: Named, report: Report) {
+  for Watched { name, watch, .. } in named.watches { expect report.side(watch) == @sides.get(name) }
+}
+
 // Returns all that a report says, by name, with each value as its bits.
 fn Named.answers(self, report: Report) -> Map<Text, (u64?, Direction?, Direction?)> {
   var answers = Map<Text, (u64?, Direction?, Direction?)>()
@@ -496,6 +500,7 @@ test "through a run of changed plans, what's kept is as it would have been, and 
         model.expect_crossings(named, report, network.final_count)
       }
 
+      model.expect_sides(named, report)
       model.expect_readings_left(named, network)
       expect network.final_count == saved.final_count
     }
