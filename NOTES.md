@@ -22,6 +22,7 @@ None.
    - Any other line is new, and sees only what its inputs show after the restore. Any other watch is new, has no side and isn't quiet. Whatever the plan leaves out is forgotten.
 9. A save depends only on the plans and final readings that the network has had, and works on any machine and in every later version of the package. It takes at most 10 bytes for each value in a window, plus 1,000 for each line and watch.
 10. Bytes that aren't a save, or were cut short, added to or changed, are refused, and an unknown version is told apart from damage. Bytes forged to pass the checksum are refused, or give a network that never panics on a reading and never shows an infinite or NaN value. Restoring never panics, and takes time and memory in proportion to the save and the plan.
+11. Once a watch has a side, that side changes exactly when the watch reports a crossing, and to that crossing's direction. Every report gives the side that rule 3 sets, or none until there is one: after the reading if it's final, and as it stood before if it's provisional.
 
 ## Other rules
 - An adaptive average starts from the source's value just before its own first one.

@@ -9,7 +9,7 @@ must only panic explicitly
 part handles, plan, saves
 
 import xxh { xxh64 }
-import ./crossings { Watcher }
+import ./crossings { Status, Watcher }
 import ./envelope
 import ./smoothers/adaptive { Adaptive }
 import ./smoothers/deviation { Deviation }
@@ -59,10 +59,10 @@ pub type Network {
 pub type Report {
   pub readonly mark: Mark,
   values: List<F64?>,
-  turns: List<Direction?>,
+  statuses: List<Status>,
   handles: Frozen<Handles>,
 }
-  claim @handles.lines.size == @values.size and @handles.watches.size == @turns.size
+  claim @handles.lines.size == @values.size and @handles.watches.size == @statuses.size
   // No line is ever infinite or NaN.
   claim every shown in @values {
     if shown is some(value) { -1e140 <= value <= 1e140 }
@@ -111,29 +111,34 @@ pub fn Network.feed(edit self, reading: F64, mark: Mark) -> ignorable Report fai
   claim if succeeds {
     result.mark == mark
       and result.values.size == old @stages.size
-      and result.turns.size == old @watchers.size
+      and result.statuses.size == old @watchers.size
       and every at, watcher in old @watchers {
-        result.turns[at] == watcher.crossing_at(result.values)
+        result.statuses[at]
+          == Status { ..watcher.status_at(result.values), side: @watchers[at].side }
       }
   }
 
   claim if succeeds and mark is :final {
     @watchers.size == old @watchers.size and every at, watcher in old @watchers {
-      @watchers[at] == watcher.after(result.values, result.turns[at])
+      @watchers[at] == watcher.after(result.values, result.statuses[at].crossing)
     }
   }
 
   if not is_in_range(reading) { fail BadReading { reading } }
   values = values_at(@stages, reading, proof_only(@age))
-  turns = @watchers.map(watcher => watcher.crossing_at(values))
+  var statuses = @watchers.map(watcher => watcher.status_at(values))
   if mark is :final {
     keep(edit @stages, values, proof_only(@age))
-    for at, edit watcher in @watchers { watcher = watcher.after(values, turns[at]) }
+    for at, edit watcher in @watchers {
+      watcher = watcher.after(values, statuses[at].crossing)
+      statuses[at].side = watcher.side
+    }
+
     @final_count += 1
     @age += 1
   }
 
-  Report { mark, values, turns, handles: @handles }
+  Report { mark, values, statuses, handles: @handles }
 }
 
 fn is_in_range(number: F64) -> Bool { number.abs() <= largest_reading }
@@ -162,14 +167,14 @@ pub fn Report.value(self, line: Line) -> F64? {
 pub fn Report.crossing(self, watch: Watch) -> Direction? {
   require @handles.has_watch(watch)
 
-  if @mark is :final { @turns[watch.index] } else { none }
+  if @mark is :final { @statuses[watch.index].crossing } else { none }
 }
 
 // Returns the crossing that this provisional reading would make if it were final.
 pub fn Report.pending_crossing(self, watch: Watch) -> Direction? {
   require @handles.has_watch(watch)
 
-  if @mark is :provisional { @turns[watch.index] } else { none }
+  if @mark is :provisional { @statuses[watch.index].crossing } else { none }
 }
 
 // Returns the side of the other line that the watched one counts as being on, or none until it has
@@ -177,7 +182,7 @@ pub fn Report.pending_crossing(self, watch: Watch) -> Direction? {
 pub fn Report.side(self, watch: Watch) -> Direction? {
   require @handles.has_watch(watch)
 
-  @crossing(watch)
+  @statuses[watch.index].side
 }
 
 // The rest of this file is for proofs, and is never compiled.

@@ -16,10 +16,20 @@ pub data Watcher {
   quiet_left: QuietTime = 0,  // What remains of the quiet time that its last crossing started.
 } where quiet_left <= quiet_time
 
+// What a report says of one watch. At a provisional reading, the crossing is only pending.
+pub data Status { crossing: Direction?, side: Direction? }
+
 pub spec fn Watcher.is_within(self, stage_count: Int) -> Bool {
   @line < stage_count
     and @other < stage_count
     and if @margin is some(margin) { margin < stage_count }
+}
+
+// Returns what the watch makes of these values, with the side that it had before them.
+pub fn Watcher.status_at(self, values: [F64?]) -> Status {
+  proved require @is_within(values.size)
+
+  Status { crossing: @crossing_at(values), side: @side }
 }
 
 // Returns the crossing that these values would make. Lines that are level haven't crossed yet, and
