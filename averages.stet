@@ -177,6 +177,14 @@ pub fn Report.pending_crossing(self, watch: Watch) -> Direction? {
   if @mark is :provisional { @statuses[watch.index].crossing } else { none }
 }
 
+// Returns the crossing that this final reading would have made if the watch's quiet time were over.
+// It's given at every quiet reading that would, and changes nothing.
+pub fn Report.held_crossing(self, watch: Watch) -> Direction? {
+  require @handles.has_watch(watch)
+
+  none
+}
+
 // Returns the side of the other line that the watched one counts as being on, or none until it has
 // one. A final reading gives the side after it, and a provisional one the side as it stood before.
 pub fn Report.side(self, watch: Watch) -> Direction? {

@@ -12,8 +12,13 @@ fn monitor(period: Int? = none, margin: F64? = none, quiet_time: QuietTime = 0) 
   Monitor { plan, watch }
 }
 
-// The side at each of some final readings, and each crossing with the number of its reading.
-data Heard { sides: List<Direction?>, crossings: List<(Int, Direction)> = [] }
+// The side at each of some final readings, and each crossing, reported or held, with the number of
+// its reading.
+data Heard {
+  sides: List<Direction?>,
+  crossings: List<(Int, Direction)> = [],
+  held: List<(Int, Direction)> = [],
+}
 
 fn hear(edit network: Network, watch: Watch, readings: [F64]) -> Heard {
   var heard = Heard { sides: [] }
@@ -21,6 +26,7 @@ fn hear(edit network: Network, watch: Watch, readings: [F64]) -> Heard {
     report = network.feed(reading, :final)
     heard.sides.push(report.side(watch))
     if report.crossing(watch) is some(way) { heard.crossings.push((network.final_count, way)) }
+    if report.held_crossing(watch) is some(way) { heard.held.push((network.final_count, way)) }
   }
 
   heard
@@ -98,4 +104,32 @@ test "the sides show that the load fell between two ups, across a change of quie
   expect network.feed(20.0, :provisional).side(after.watch) is none
   expect hear(edit network, after.watch, [20.0, 20.0, 95.0])
     == Heard { sides: [:down, :down, :up], crossings: [(7, :up)] }
+}
+
+test "an overload in a quiet time is held at every reading, whether or not it outlasts it" {
+  Monitor { plan, watch } = monitor(quiet_time: 10)
+  var network = Network(plan)
+  expect hear(edit network, watch, [95.0, 20.0] + List.filled(10, 95.0)) == Heard {
+    sides: sides(1, :up) + sides(11, :down),
+    crossings: [(2, :down)],
+    held: List.filled_by(10, at => (3 + at, Direction.up)),
+  }
+
+  (reading, wanted) =
+    each((20.0, Heard { sides: [:down] }), (95.0, Heard { sides: [:up], crossings: [(13, :up)] }))
+
+  expect hear(edit network, watch, [reading]) == wanted
+}
+
+test "only a final reading that's past the margin has a crossing held, even after a restart" {
+  Monitor { plan, watch } = monitor(margin: 5.0, quiet_time: 3)
+  var network = Network(plan)
+  expect hear(edit network, watch, [20.0, 95.0, 75.0])
+    == Heard { sides: [:down, :up, :up], crossings: [(2, :up)] }
+
+  if each(false, true) { network = Network.restore(plan, network.save()) }
+  guess = network.feed(74.0, :provisional)
+  expect guess.held_crossing(watch) is none and guess.pending_crossing(watch) is none
+  expect hear(edit network, watch, [74.0, 95.0, 74.0])
+    == Heard { sides: [:up, :up, :down], crossings: [(6, :down)], held: [(4, :down)] }
 }
