@@ -14,7 +14,7 @@ pub data Watcher {
   quiet_time: QuietTime,
   side: Direction? = none,
   quiet_left: QuietTime = 0,  // What remains of the quiet time that its last crossing started.
-} where quiet_left <= quiet_time
+} where quiet_left <= quiet_time and (quiet_left == 0 or side is not none)
 
 // What a report says of one watch. At a provisional reading, the crossing is only pending.
 pub data Status { crossing: Direction?, side: Direction? }

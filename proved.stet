@@ -19,7 +19,7 @@ pub fn own_lines_are_accepted(plan: Plan, line: Line, watch: Watch, inputs: [Inp
     _ = network.readings_left(line)
     report = network.feed(input.reading, input.mark) catch _ { continue }
     _ = (report.value(line), report.crossing(watch), report.pending_crossing(watch))
-    _ = report.side(watch)
+    _ = (report.side(watch), report.held_crossing(watch))
   }
 }
 
@@ -257,9 +257,9 @@ pub fn crossings_pass_the_margin(
   true
 }
 
-// With a quiet time, those rules hold at every final reading but the quiet ones, which report
-// nothing and leave the side alone. Only a crossing starts a quiet time. Every report gives the
-// side that these rules have set.
+// With a quiet time, those rules hold at every final reading but the quiet ones, which give their
+// crossing as held, report nothing and leave the side alone. Only a reported crossing starts a
+// quiet time. Every report gives the side that these rules have set.
 pub fn crossings_wait_out_the_quiet_time(
   take network: Network,
   watch: Watch,
@@ -283,9 +283,15 @@ pub fn crossings_wait_out_the_quiet_time(
 
     report = network.feed(input.reading, input.mark) catch _ { continue }
     shown_margin: F64? = if margin is some(given) { report.value(given) } else { 0.0 }
-    var wanted: Direction? = none
+    var wanted: Direction? = none, held: Direction? = none
     if input.mark is :final and wait > 0 {
       wait -= 1
+      if report.value(line) is some(a)
+          and report.value(other) is some(b)
+          and shown_margin is some(size) {
+        if side == :down and a - b > size.abs() { held = :up }
+        if side == :up and a - b < -size.abs() { held = :down }
+      }
     } else if input.mark is :final
         and report.value(line) is some(a)
         and report.value(other) is some(b)
@@ -301,6 +307,7 @@ pub fn crossings_wait_out_the_quiet_time(
     }
 
     if report.crossing(watch) != wanted or report.side(watch) != side { return false }
+    if report.held_crossing(watch) != held { return false }
   }
 
   true
@@ -327,8 +334,9 @@ pub fn alerts_are_never_backward(
   if alert is :up { a > b } else { a < b }
 }
 
-// No overload goes unseen, however it began. If the watch isn't quiet, a final report that shows
-// the line above the other by more than the margin has the side up. The same goes for one below.
+// No overload goes unseen, however it began. A final report that shows the line above the other by
+// more than the margin holds a crossing up, or else holds none and has the side up. The same goes
+// for one below.
 pub fn no_overload_goes_unseen(
   take network: Network,
   watch: Watch,
@@ -338,7 +346,6 @@ pub fn no_overload_goes_unseen(
   reading: F64,
 ) -> Bool {
   proved require network.is_watching(watch, line, other, margin, network.side(watch))
-  proved require network.quiet_left(watch) == 0
 
   claim if succeeds { result }
 
@@ -346,7 +353,7 @@ pub fn no_overload_goes_unseen(
   a = report.value(line) else return true
   b = report.value(other) else return true
   size = if margin is some(given) { report.value(given) else return true } else { 0.0 }
-  told = report.side(watch)
+  told = report.held_crossing(watch) else report.side(watch)
   if a - b > size.abs() { told == :up } else if a - b < -size.abs() { told == :down } else { true }
 }
 
@@ -399,7 +406,7 @@ pub fn restored_lines_are_accepted(
     _ = network.readings_left(line)
     report = network.feed(input.reading, input.mark) catch _ { continue }
     _ = (report.value(line), report.crossing(watch), report.pending_crossing(watch))
-    _ = report.side(watch)
+    _ = (report.side(watch), report.held_crossing(watch))
   }
 }
 

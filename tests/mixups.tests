@@ -49,7 +49,7 @@ test "watches that differ only in their margins are different watches" {
 }
 
 test "so are watches that differ only in their quiet times" {
-  sim.allow_panics(2)
+  sim.allow_panics(3)
   margin: Int? = each(1, none)
   (_, watch) = threshold_plan(margin, 1)
   (plan, own_watch) = threshold_plan(margin, each(0, 2))
@@ -58,6 +58,7 @@ test "so are watches that differ only in their quiet times" {
   expect watch != own_watch and report.crossing(own_watch) is none
   expect tasks.isolated(() => report.crossing(watch)) fails tasks.StopReport { .. }
   expect tasks.isolated(() => report.pending_crossing(watch)) fails tasks.StopReport { .. }
+  expect tasks.isolated(() => report.held_crossing(watch)) fails tasks.StopReport { .. }
 }
 
 test "a margin from another plan is refused, whether or not this one has a line in its place" {

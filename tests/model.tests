@@ -275,6 +275,8 @@ test "revisions leave no trace, and the last one shows what the final reading wi
     for watch in watches {
       expect settled.crossing(watch) == plain.crossing(watch)
       expect preview.pending_crossing(watch) == plain.crossing(watch)
+      expect settled.held_crossing(watch) == plain.held_crossing(watch)
+      expect preview.held_crossing(watch) is none
     }
   }
 }
@@ -433,11 +435,8 @@ fn Model.expect_crossings(edit self, named: Named, report: Report, number: Int) 
   before = copy @sides
   crossed_before = copy @crossed_at
   for watched in named.watches {
-    if crossed_before.get(watched.name) is some(last) and number - last <= watched.quiet_time {
-      expect report.crossing(watched.watch) is none
-      continue
-    }
-
+    is_quiet =
+      crossed_before.get(watched.name) is some(last) and number - last <= watched.quiet_time
     var wanted: Direction? = none
     margin: F64? = if watched.margin is some(line) { report.value(line) } else { 0.0 }
     if report.value(watched.line) is some(a)
@@ -446,13 +445,14 @@ fn Model.expect_crossings(edit self, named: Named, report: Report, number: Int) 
       side = before.get(watched.name)
       if side == :down and a - b > size.abs() { wanted = :up }
       if side == :up and a - b < -size.abs() { wanted = :down }
-      if wanted is not none or (side is none and a != b) {
+      if not is_quiet and (wanted is not none or (side is none and a != b)) {
         @sides[watched.name] = if a > b { :up } else { :down }
       }
     }
 
-    expect report.crossing(watched.watch) == wanted
-    if wanted is not none { @crossed_at[watched.name] = number }
+    expect report.crossing(watched.watch) == if is_quiet { none } else { wanted }
+    expect report.held_crossing(watched.watch) == if is_quiet { wanted } else { none }
+    if not is_quiet and wanted is not none { @crossed_at[watched.name] = number }
   }
 }
 
