@@ -11,7 +11,7 @@ None.
    - From then on, the first final reading at which the lines differ at all sets the watched line's side, even within the margin. That's no crossing, and after it only a crossing changes the side.
    - The gap is the watched line minus the other, as a difference line would show it. A line that's below crosses up when the gap is more than the margin, and one that's above crosses down when it's less than minus the margin. A gap of exactly the margin isn't enough.
    - The margin is any line of the plan, taken at the same reading and without its sign. With no margin any gap counts, just as with the constant 0.
-   - After it reports a crossing, it ignores as many final readings as its quiet time, so at least that many lie between any two of its crossings. Nothing else starts a quiet time, and only final readings use one up. A quiet time of 0 is the same as none.
+   - After it reports a crossing, it reports none at as many final readings as its quiet time, so at least that many lie between any two of its crossings. Nothing else starts a quiet time, and only final readings use one up. A quiet time of 0 is the same as none.
    - Its side doesn't change while it's quiet. So a line that went across meanwhile crosses at the first reading after the quiet time if it's still past the margin then, and not at all if it has come back.
 4. Only a final reading reports a crossing. A provisional reading shows the values that it would show if it were final, and has the crossing that it would make as pending.
 5. A reading beyond ±1e100 is refused, as are NaN and the infinities. One that's refused changes nothing, and one that's accepted never makes a line infinite or NaN.
@@ -23,6 +23,7 @@ None.
 9. A save depends only on the plans and final readings that the network has had, and works on any machine and in every later version of the package. It takes at most 10 bytes for each value in a window, plus 1,000 for each line and watch.
 10. Bytes that aren't a save, or were cut short, added to or changed, are refused, and an unknown version is told apart from damage. Bytes forged to pass the checksum are refused, or give a network that never panics on a reading and never shows an infinite or NaN value. Restoring never panics, and takes time and memory in proportion to the save and the plan.
 11. Once a watch has a side, that side changes exactly when the watch reports a crossing, and to that crossing's direction. Every report gives the side that rule 3 sets, or none until there is one: after the reading if it's final, and as it stood before if it's provisional.
+12. A quiet time hides nothing. At each final reading in one, the report gives as held the crossing that the watch would have reported there if the quiet time were over. No other reading has one held, and that includes every provisional one. A held crossing changes no side, and starts no quiet time.
 
 ## Other rules
 - An adaptive average starts from the source's value just before its own first one.

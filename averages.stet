@@ -182,7 +182,7 @@ pub fn Report.pending_crossing(self, watch: Watch) -> Direction? {
 pub fn Report.held_crossing(self, watch: Watch) -> Direction? {
   require @handles.has_watch(watch)
 
-  none
+  if @mark is :final { @statuses[watch.index].held } else { none }
 }
 
 // Returns the side of the other line that the watched one counts as being on, or none until it has

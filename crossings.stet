@@ -16,8 +16,9 @@ pub data Watcher {
   quiet_left: QuietTime = 0,  // What remains of the quiet time that its last crossing started.
 } where quiet_left <= quiet_time and (quiet_left == 0 or side is not none)
 
-// What a report says of one watch. At a provisional reading, the crossing is only pending.
-pub data Status { crossing: Direction?, side: Direction? }
+// What a watch makes of one reading, if it's final. In a quiet time, its crossing is `held`
+// instead.
+pub data Status { side: Direction?, crossing: Direction? = none, held: Direction? = none }
 
 pub spec fn Watcher.is_within(self, stage_count: Int) -> Bool {
   @line < stage_count
@@ -29,15 +30,19 @@ pub spec fn Watcher.is_within(self, stage_count: Int) -> Bool {
 pub fn Watcher.status_at(self, values: [F64?]) -> Status {
   proved require @is_within(values.size)
 
-  Status { crossing: @crossing_at(values), side: @side }
+  crossing = @crossing_at(values)
+  if @quiet_left > 0 {
+    Status { side: @side, held: crossing }
+  } else {
+    Status { side: @side, crossing }
+  }
 }
 
-// Returns the crossing that these values would make. Lines that are level haven't crossed yet, and
-// nor have lines that part for the first time.
-pub fn Watcher.crossing_at(self, values: [F64?]) -> Direction? {
+// Returns the crossing that these values would make, quiet time aside. Lines that are level haven't
+// crossed yet, and nor have lines that part for the first time.
+fn Watcher.crossing_at(self, values: [F64?]) -> Direction? {
   proved require @is_within(values.size)
 
-  if @quiet_left > 0 { return none }
   before = try @side
   now = try @side_at(values)
   if now == before { none } else { now }
@@ -45,7 +50,7 @@ pub fn Watcher.crossing_at(self, values: [F64?]) -> Direction? {
 
 // Returns the watcher as it is once these values are final.
 pub fn Watcher.after(self, values: [F64?], crossing: Direction?) -> Watcher {
-  proved require @is_within(values.size), crossing == @crossing_at(values)
+  proved require @is_within(values.size), crossing == @status_at(values).crossing
 
   // The side stays as it was last reported, or the next crossing could go the same way again.
   if @quiet_left > 0 { return Watcher { ..self, quiet_left: @quiet_left - 1 } }
