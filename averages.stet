@@ -49,6 +49,7 @@ pub type Network {
   handles: Frozen<Handles>,
   pub readonly final_count: Size,
   age: Size,  // The final readings since it was started or restored. Warm-ups count from then.
+  pub readonly left_out: LeftOut,  // By the restore that made it, if one did.
 }
   claim @handles.lines.size == @stages.size and @handles.watches.size == @watchers.size
   claim @age <= @final_count and in_step(@stages, @age)
@@ -83,6 +84,7 @@ pub fn Network.new(plan: Plan) -> Network {
     handles: Frozen.of(plan.handles),
     final_count: 0,
     age: 0,
+    left_out: LeftOut { lines: 0, watches: 0 },
   }
 }
 

@@ -7,6 +7,10 @@ const largest_saved_count = 1 << 55
 // `:not_a_save`, `:damaged` or `:unknown_version(version)`.
 pub type RestoreError = envelope.RestoreError
 
+// How many of a save's `lines` and `watches` a restore didn't keep. Repeats count once, and a watch
+// that had no side doesn't count.
+pub type LeftOut = snapshot.LeftOut
+
 // Returns all that the network remembers, as bytes that `Network.restore` takes on any machine.
 pub fn Network.save(self) -> List<u8> { Snapshot(@stages, @watchers, @final_count, @age).sealed() }
 
@@ -29,5 +33,6 @@ pub fn Network.restore(plan: Plan, save: [u8]) -> Network fails RestoreError {
     handles: Frozen.of(plan.handles),
     final_count: saved.final_count,
     age: 0,
+    left_out: LeftOut { lines: 0, watches: 0 },
   }
 }

@@ -43,6 +43,9 @@ data Watched { line: Id, other: Id, margin: Id? }
 
 data Standing { side: Direction, quiet_left: QuietTime }
 
+// How many of the saved lines and watches a plan doesn't keep.
+pub data LeftOut { lines: Size, watches: Size }
+
 // `ids` has the id of each stage's line. These two return none if a line that they need has none.
 fn recipe_of(formula: Formula, ids: [Id?]) -> Recipe? {
   proved require formula.is_within(ids.size)

@@ -1,5 +1,5 @@
 // What a report says of an overload that makes no crossing. Each watch is against the constant 80.
-import averages { Direction, Network, Plan, QuietTime, Watch }
+import averages { Direction, LeftOut, Network, Plan, QuietTime, Watch }
 
 data Monitor { plan: Plan, watch: Watch }
 
@@ -101,6 +101,7 @@ test "the sides show that the load fell between two ups, across a change of quie
 
   after = monitor(quiet_time: 3)
   network = Network.restore(after.plan, network.save())
+  expect network.left_out == LeftOut { lines: 0, watches: 1 }
   expect network.feed(20.0, :provisional).side(after.watch) is none
   expect hear(edit network, after.watch, [20.0, 20.0, 95.0])
     == Heard { sides: [:down, :down, :up], crossings: [(7, :up)] }

@@ -1,5 +1,5 @@
 // Watches that have a quiet time. Each is of the readings against the constant 10.
-import averages { Direction, Network, Plan, QuietTime, Watch }
+import averages { Direction, LeftOut, Network, Plan, QuietTime, Watch }
 import codec
 
 fn watch_ten(edit plan: Plan, quiet_time: QuietTime?) -> Watch {
@@ -132,6 +132,17 @@ test "a kept watch has the rest of its quiet time, and a new one isn't quiet" {
   expect codec.hex(save) == version_2.join("")
   expect restored_crossings(save, [3, 3, 4], [15.0, 5.0, 5.0])
     == [[(6, :down)], [(6, :down)], [(5, :down)]]
+}
+
+test "a restore says what it left out of a stored save, in either version" {
+  (hex, quiet_time) = each((older_save.join(""), 0), (version_2.join(""), 3))
+  save = codec.from_hex(hex) else panic("it's written in hex")
+  var plan = Plan()
+  expect Network.restore(plan, save).left_out == LeftOut { lines: 1, watches: 1 }
+  _ = watch_ten(edit plan, 3 - quiet_time)
+  expect Network.restore(plan, save).left_out == LeftOut { lines: 0, watches: 1 }
+  _ = watch_ten(edit plan, quiet_time)
+  expect Network.restore(plan, save).left_out == LeftOut { lines: 0, watches: 0 }
 }
 
 test "the longest quiet time is kept, and told from the next longest" {
