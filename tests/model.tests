@@ -2,7 +2,7 @@
 //
 // Each line is checked against what its inputs really showed. That keeps the tolerance tight,
 // where a long chain would otherwise magnify the model's own rounding.
-import averages { Direction, Line, Mark, Network, Plan, QuietTime, Report, Watch }
+import averages { Direction, LeftOut, Line, Mark, Network, Plan, QuietTime, Report, Watch }
 import random
 
 type Period = Int where 1 <= it <= 6
@@ -389,8 +389,21 @@ fn named_plan(recipes: [Recipe], edit rng: random.Rng) -> Named {
   Named { plan, stages, names, watches }
 }
 
+fn Named.all_names(self) -> Set<Text> {
+  Set.of(@names.values() + @watches.map(watched => watched.name))
+}
+
+// Returns what a change of plan loses: lines by their names, and watches only if they have a side.
+fn Model.left_out(self, earlier: Named, named: Named) -> LeftOut {
+  names = named.all_names()
+  LeftOut {
+    lines: Set.of(earlier.names.values()).difference(names).size,
+    watches: @sides.count((name, _) => not names.has(name)),
+  }
+}
+
 fn Model.forget_all_but(edit self, named: Named) {
-  names = Set.of(named.names.values() + named.watches.map(watched => watched.name))
+  names = named.all_names()
   @given.retain((name, _) => names.has(name))
   @warm.retain(name => names.has(name))
   @sides.retain((name, _) => names.has(name))
@@ -484,6 +497,7 @@ test "through a run of changed plans, what's kept is as it would have been, and 
     earlier = replace(edit named, named_plan(recipes, edit rng))
     var saved = copy network
     network = Network.restore(named.plan, saved.save())
+    expect network.left_out == model.left_out(earlier, named)
     model.forget_all_but(named)
     model.expect_readings_left(named, network)
     for _ in 0..rng.below(7) {
@@ -503,6 +517,31 @@ test "through a run of changed plans, what's kept is as it would have been, and 
       model.expect_sides(named, report)
       model.expect_readings_left(named, network)
       expect network.final_count == saved.final_count
+    }
+  }
+}
+
+fn plan_from(recipes: [Recipe], seed: u32) -> Plan {
+  var rng = random.new(seed)
+  named_plan(recipes, edit rng).plan
+}
+
+test "if a restore says that it left nothing out, its save can safely replace the old one" (
+  seed: u32,
+) {
+  var rng = random.new(seed), recipes = List.filled_by(2, _ => random_recipe(edit rng))
+  right = plan_from(recipes, seed)
+  var network = Network(right)
+  for reading in readings_from(seed)[..rng.below(10)] { network.feed(reading, :final) }
+  save = network.save()
+
+  // Each of these plans has some of the lines, and half of them choose the same watches of those.
+  for _ in 0..20 {
+    more = List.filled_by(rng.below(2), _ => random_recipe(edit rng))
+    plan = plan_from(recipes[..rng.below(3)] + more, if rng.chance(0.5) { seed } else { ~seed })
+    restored = Network.restore(plan, save)
+    if restored.left_out == LeftOut { lines: 0, watches: 0 } {
+      expect Network.restore(right, restored.save()).save() == save
     }
   }
 }
