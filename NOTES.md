@@ -24,6 +24,7 @@ None.
 10. Bytes that aren't a save, or were cut short, added to or changed, are refused, and an unknown version is told apart from damage. Bytes forged to pass the checksum are refused, or give a network that never panics on a reading and never shows an infinite or NaN value. Restoring never panics, and takes time and memory in proportion to the save and the plan.
 11. Once a watch has a side, that side changes exactly when the watch reports a crossing, and to that crossing's direction. Every report gives the side that rule 3 sets, or none until there is one: after the reading if it's final, and as it stood before if it's provisional.
 12. A quiet time hides nothing. At each final reading in one, the report gives as held the crossing that the watch would have reported there if the quiet time were over. No other reading has one held, and that includes every provisional one. A held crossing changes no side, and starts no quiet time.
+13. A restore says how many saved lines and watches the plan doesn't keep, whenever the save was made. So it says that it left nothing out exactly when it kept every saved line, and every saved watch that had a side. Repeats of one line or watch count once, each of a pair of bands is a line, and a watch that had no side isn't counted.
 
 ## Other rules
 - An adaptive average starts from the source's value just before its own first one.
@@ -31,5 +32,6 @@ None.
 - A network keeps the plan as it was when the network started. Lines that are added later are only in later networks.
 - Only the newest reading can be revised, and only until it's final.
 - To a restore, 0 and -0 are different numbers for a constant or a factor, since their lines differ in a bit. A band's width has no sign, so bands of width 2 and -2 are the same lines.
+- A network's counts of what was left out are those of the restore that made it, however many readings it has had since. They aren't saved, and they're 0 in a network that was started afresh.
 - Bytes that don't begin with a save's first four are "not a save", even if they once were one.
 - A save is in version 1 of the format, which the package could read before it had quiet times, unless a watch with a quiet time has a side. Then it's in version 2.

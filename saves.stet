@@ -16,6 +16,8 @@ pub fn Network.save(self) -> List<u8> { Snapshot(@stages, @watchers, @final_coun
 
 // Returns a network with the plan's lines and watches. Those that the saved network had too carry
 // on where they were, wherever they are in the plan, and the others start from the next reading.
+// What the plan doesn't keep is forgotten, so check the result's `left_out` before you save over
+// it.
 pub fn Network.restore(plan: Plan, save: [u8]) -> Network fails RestoreError {
   claim never panics
   claim every line: Line {
@@ -25,14 +27,8 @@ pub fn Network.restore(plan: Plan, save: [u8]) -> Network fails RestoreError {
   }
 
   saved = Snapshot.open(save)
-  if saved.final_count > largest_saved_count { fail :damaged }
-  (stages, watchers) = saved.resume(plan.stages, plan.watchers) else fail :damaged
-  Network {
-    stages,
-    watchers,
-    handles: Frozen.of(plan.handles),
-    final_count: saved.final_count,
-    age: 0,
-    left_out: LeftOut { lines: 0, watches: 0 },
-  }
+  final_count = saved.final_count
+  if final_count > largest_saved_count { fail :damaged }
+  (stages, watchers, left_out) = saved.resume(plan.stages, plan.watchers) else fail :damaged
+  Network { stages, watchers, handles: Frozen.of(plan.handles), final_count, age: 0, left_out }
 }

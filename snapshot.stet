@@ -130,19 +130,19 @@ fn progress_of(stage: Stage, age: Size) -> Progress {
   }
 }
 
-// Returns a plan's stages and watchers, with those that were saved carrying on where they were.
-// Warm-ups count from now. Returns none if what was saved of a kept line or watch isn't safe to
-// run.
+// Returns a plan's stages and watchers, with those that were saved carrying on where they were, and
+// what that leaves out. Warm-ups count from now. Returns none if what was saved of a kept line or
+// watch isn't safe to run.
 pub fn Snapshot.resume(
-  self,
+  take self,
   planned: [Stage],
   watchers: [Watcher],
-) -> (List<Stage>, List<Watcher>)? {
+) -> (List<Stage>, List<Watcher>, LeftOut)? {
   proved require every stage in planned { stage.warm_up >= 1 }
   proved require in_step(planned, 0), reaches_hold(planned)
   proved require every watcher in watchers { watcher.is_within(planned.size) }
 
-  claim if result is some((stages, kept)) {
+  claim if result is some((stages, kept, _)) {
     stages.size == planned.size
       and can_stand_for(stages, planned)
       and kept.size == watchers.size
@@ -156,7 +156,31 @@ pub fn Snapshot.resume(
   stages = try @stages_for(planned, ids)
   var resumed_watchers = List<Watcher>()
   for watcher in watchers { resumed_watchers.push(try @watcher_for(watcher, ids)) }
-  (stages, resumed_watchers)
+  (stages, resumed_watchers, @left_out(watchers, ids))
+}
+
+// Counts the saved lines that aren't among `ids`, and the saved watches that aren't among these.
+fn Snapshot.left_out(take self, watchers: [Watcher], ids: [Id?]) -> LeftOut {
+  proved require every watcher in watchers { watcher.is_within(ids.size) }
+  proved require every id in ids {
+    if id is some(kept) { kept < @lines.size }
+  }
+
+  var is_kept = List.filled(@lines.size, false)
+  for id in ids {
+    if id is some(kept) { is_kept[kept] = true }
+  }
+
+  for watcher in watchers {
+    watched = watched_by(watcher, ids) else continue
+    if watcher.quiet_time == 0 {
+      @sides.swap_remove(watched)
+    } else {
+      @quiet_watches.swap_remove((watched, watcher.quiet_time))
+    }
+  }
+
+  LeftOut { lines: is_kept.count(kept => not kept), watches: @sides.size + @quiet_watches.size }
 }
 
 // Only the first stage of a kept line gets its memory, and any others repeat that one. Otherwise
