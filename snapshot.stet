@@ -166,12 +166,29 @@ fn Snapshot.left_out(take self, watchers: [Watcher], ids: [Id?]) -> LeftOut {
     if id is some(kept) { kept < @lines.size }
   }
 
+  spec saved = old self
+  claim (result.lines == 0) == every id in 0..saved.lines.size { ids.has(id) }
+  claim (result.watches == 0) == saved.has_only(watchers, ids)
+
   var is_kept = List.filled(@lines.size, false)
-  for id in ids {
+  for at, id in ids {
+    invariant is_kept.size == saved.lines.size
+    invariant every line in 0..is_kept.size { is_kept[line] == ids[..at].has(line) }
+
     if id is some(kept) { is_kept[kept] = true }
   }
 
-  for watcher in watchers {
+  for at, watcher in watchers {
+    invariant every key: Watched {
+      @sides.has(key) == (saved.sides.has(key) and not is_among(key, 0, watchers[..at], ids))
+    }
+
+    invariant every key: (Watched, QuietTime) {
+      @quiet_watches.has(key)
+        == (saved.quiet_watches.has(key)
+          and not (key.1 > 0 and is_among(key.0, key.1, watchers[..at], ids)))
+    }
+
     watched = watched_by(watcher, ids) else continue
     if watcher.quiet_time == 0 {
       @sides.swap_remove(watched)
@@ -181,6 +198,22 @@ fn Snapshot.left_out(take self, watchers: [Watcher], ids: [Id?]) -> LeftOut {
   }
 
   LeftOut { lines: is_kept.count(kept => not kept), watches: @sides.size + @quiet_watches.size }
+}
+
+// Whether each saved watch is one of these.
+spec fn Snapshot.has_only(self, watchers: [Watcher], ids: [Id?]) -> Bool {
+  (every watched, _ in @sides { is_among(watched, 0, watchers, ids) })
+    and every (watched, quiet_time), _ in @quiet_watches {
+      quiet_time > 0 and is_among(watched, quiet_time, watchers, ids)
+    }
+}
+
+spec fn is_among(watched: Watched, quiet_time: Int, watchers: [Watcher], ids: [Id?]) -> Bool {
+  any watcher in watchers {
+    watcher.is_within(ids.size)
+      and watched_by(watcher, ids) == watched
+      and watcher.quiet_time == quiet_time
+  }
 }
 
 // Only the first stage of a kept line gets its memory, and any others repeat that one. Otherwise
