@@ -73,6 +73,44 @@ test "a margin from another plan is refused, whether or not this one has a line 
   }) fails tasks.StopReport { .. }
 }
 
+fn expect_refused(plan: Plan, line: Line) {
+  sim.allow_panics(1)
+  var network = Network(plan)
+  report = network.feed(1.0, :final)
+  expect tasks.isolated(() => report.value(line)) fails tasks.StopReport { .. }
+}
+
+test "the constant 0 doesn't read another plan's -0" {
+  var first = Plan(), second = Plan()
+  _ = second.constant(-0.0)
+  expect_refused(second, first.constant(0.0))
+}
+
+test "nor does a line that's scaled by 0 read one that's scaled by -0" {
+  var first = Plan(), second = Plan()
+  _ = second.scaled(second.readings(), -0.0)
+  expect_refused(second, first.scaled(first.readings(), 0.0))
+}
+
+test "an upper band of width 0 doesn't read a lower one that's in its place" {
+  var first = Plan(), second = Plan()
+  readings = first.readings()
+  _ = (second.constant(1.0), second.bands(readings, readings, 0.0))
+  expect_refused(second, first.bands(readings, readings, 0.0).upper)
+}
+
+test "bands whose widths differ only in sign work with each other's plans" {
+  var first = Plan(), second = Plan()
+  readings = first.readings()
+  width = each(2.0, 0.0)
+  pairs = [first.bands(readings, readings, width), second.bands(readings, readings, -width)]
+  var network = Network(each(first, second))
+  report = network.feed(1.0, :final)
+  for bands in pairs {
+    expect report.value(bands.lower) == 1.0 - width and report.value(bands.upper) == 1.0 + width
+  }
+}
+
 const variant_count = 28
 
 // Each of these lines differs from some other in just one thing: its kind, an input or a number.
