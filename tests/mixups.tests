@@ -111,7 +111,7 @@ test "bands whose widths differ only in sign work with each other's plans" {
   }
 }
 
-const variant_count = 28
+const variant_count = 32
 
 // Each of these lines differs from some other in just one thing: its kind, an input or a number.
 fn add_variant(edit plan: Plan, variant: Int, a: Line, b: Line) -> Line {
@@ -144,6 +144,10 @@ fn add_variant(edit plan: Plan, variant: Int, a: Line, b: Line) -> Line {
     25 => plan.bands(a, b, 2.0).lower
     26 => plan.bands(a, b, 1.0).upper
     27 => plan.bands(a, b, 2.0).upper
+    28 => plan.constant(0.0)
+    29 => plan.constant(-0.0)
+    30 => plan.scaled(a, 0.0)
+    31 => plan.scaled(a, -0.0)
     else => panic("there's no variant {variant}")
   }
 }
@@ -191,11 +195,15 @@ test "no line or watch gets a wrong answer from another plan" {
   for line in own.lines {
     expect_no_wrong_answer(own.plan, other, plan => plan.warm_up(line))
     expect_no_wrong_answer(own.plan, other, plan => Network(plan).readings_left(line))
-    expect_no_wrong_answer(own.plan, other, plan => run(plan).map(report => report.value(line)))
+    expect_no_wrong_answer(
+      own.plan,
+      other,
+      plan => run(plan).map(report => report.value(line)?.bits()),
+    )
     expect_no_wrong_answer(own.plan, other, plan => {
       var longer = copy plan
       doubled = longer.sum(line, line)
-      run(longer).map(report => report.value(doubled))
+      run(longer).map(report => report.value(doubled)?.bits())
     })
   }
 
@@ -229,10 +237,46 @@ test "a restore keeps no line that differs in one kind, input or number" {
   for count in 0..10 { network.feed(F64(count * count), :final) }
 
   // A plan that has one band has the other too, but not the average of it.
-  is_kept = was == now or (min(was, now) >= 24 and (was - now).abs() == 2)
+  is_kept = was == now or (was is 24..=27 and now is 24..=27 and (was - now).abs() == 2)
   changed = sample(now)
   restored = Network.restore(changed.plan, network.save())
   expect changed.lines.map(line => restored.readings_left(line) == 0) == [true, is_kept, was == now]
+}
+
+type Number = F64 where -1e39 <= it <= 1e39
+type Numbered = constant | scaled | lower_band | upper_band
+
+// Returns a plan, a line of it that's in the same place whatever its kind, and an average of that.
+fn numbered(kind: Numbered, number: F64) -> (Plan, Line, Line) {
+  var plan = Plan()
+  readings = plan.readings()
+  if kind is not :upper_band { _ = plan.constant(1.0) }
+  line = match kind {
+    :constant => plan.constant(number)
+    :scaled => plan.scaled(readings, number)
+    :lower_band => plan.bands(readings, readings, number).lower
+    :upper_band => plan.bands(readings, readings, number).upper
+  }
+
+  mean = plan.simple(line, 1)
+  (plan, line, mean)
+}
+
+test "two plans share a line exactly when a restore takes one's for the other's" (drawn: Number) {
+  for number in [F64(drawn), 0.0, -0.0, 5e-324] {
+    for near in [number, -number, F64.from_bits(number.bits() ^ 1)] {
+      for kind in Numbered.all {
+        (plan, line, _) = numbered(kind, number)
+        var network = Network(plan)
+        network.feed(1.0, :final)
+        for other_kind in Numbered.all {
+          (other_plan, other_line, mean) = numbered(other_kind, near)
+          is_kept = Network.restore(other_plan, network.save()).readings_left(mean) == 0
+          expect (line == other_line) == is_kept
+        }
+      }
+    }
+  }
 }
 
 test "a network doesn't have a line that was added after it started" {
