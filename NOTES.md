@@ -31,7 +31,7 @@ None.
 - If an adaptive average's source stood still for the whole period, it moves at its fast speed.
 - A network keeps the plan as it was when the network started. Lines that are added later are only in later networks.
 - Only the newest reading can be revised, and only until it's final.
-- To a restore, 0 and -0 are different numbers for a constant or a factor, since their lines differ in a bit. A band's width has no sign, so bands of width 2 and -2 are the same lines.
+- To a restore, and to a line that's used with another plan, 0 and -0 are different numbers for a constant or a factor, since their lines differ in a bit. The two bands of width 0 are different lines too. A band's width has no sign, so bands of width 2 and -2 are the same lines.
 - A network's counts of what was left out are those of the restore that made it, however many readings it has had since. They aren't saved, and they're 0 in a network that was started afresh.
 - Bytes that don't begin with a save's first four are "not a save", even if they once were one.
 - A save is in version 1 of the format, which the package could read before it had quiet times, unless a watch with a quiet time has a side. Then it's in version 2.

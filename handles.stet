@@ -14,6 +14,7 @@ Watch is Equal
 // The fingerprints of the lines and watches that a plan has given out, in order. An index alone
 // would find something else in another plan. A plan can be copied, so it can't have an id of its
 // own, and a fingerprint is instead a hash of a recipe: a text with all that decides the values.
+// An F64 goes in by its bits, since 0 and -0 print alike.
 type Handles { lines: List<u64> = [], watches: List<u64> = [] }
 
 fn Handles.add_line(edit self, recipe: Str) -> Line {

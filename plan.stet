@@ -175,7 +175,7 @@ pub fn Plan.constant(edit self, value: F64) -> Line fails PlanError {
 
   if not is_in_range(value) { fail :bad_number(value) }
   add_stage(edit @stages, Stage { formula: :constant(value), warm_up: 1, reach: value.abs() })
-  @handles.add_line("constant {value}")
+  @handles.add_line("constant {value.bits()}")
 }
 
 // Adds `source` times `factor`.
@@ -202,7 +202,7 @@ pub fn Plan.scaled(edit self, source: Line, factor: F64) -> Line fails PlanError
     reach,
   })
 
-  @handles.add_line("{source.fingerprint} scaled {factor}")
+  @handles.add_line("{source.fingerprint} scaled {factor.bits()}")
 }
 
 // Adds `left` plus `right`.
@@ -332,7 +332,8 @@ fn Plan.combine(edit self, left: Line, operation: Operation, right: Line) -> Lin
     reach: operation.reach(@reach(left), @reach(right)),
   })
 
-  @handles.add_line("{left.fingerprint} {operation} {right.fingerprint}")
+  name = if operation is :offset(factor) { "offset {factor.bits()}" } else { "{operation}" }
+  @handles.add_line("{left.fingerprint} {name} {right.fingerprint}")
 }
 
 fn add_stage(edit stages: List<Stage>, take stage: Stage) fails PlanError {
