@@ -1,12 +1,18 @@
 // Saves and restores windows of a million values, a chain of 100,000 lines, a plan that has one
 // long line 100,000 times, and 100,000 watches that are quiet.
-import averages { Line, Network, Plan }
+import averages { LeftOut, Line, Network, Plan }
 import random
 
 const long = 1_000_000
 const many = 100_000
 
-type Fault = too_large(Int) | different_value | different_save | wrong_crossing
+type Fault =
+  | too_large(Int)
+  | different_value
+  | different_save
+  | wrong_crossing
+  | wrong_side
+  | wrong_left_out
 
 fn feed_noise(edit network: Network, count: Int) {
   var rng = random.new(count)
@@ -20,6 +26,7 @@ fn check(take network: Network, plan: Plan, pairs: [(Line, Line)], size_limit: I
   save = network.save()
   if save.size > size_limit { fail Fault.too_large(save.size) }
   var restored = Network.restore(plan, save)
+  if restored.left_out != LeftOut { lines: 0, watches: 0 } { fail Fault.wrong_left_out }
   for reading in [0.1, -1e100, 7.0] {
     wanted = network.feed(reading, :final)
     report = restored.feed(reading, :final)
@@ -55,6 +62,8 @@ fn long_chain() {
 
   var network = Network(plan)
   feed_noise(edit network, 3)
+  left_out = Network.restore(Plan(), network.save()).left_out
+  if left_out != LeftOut { lines: many + 1, watches: many } { fail Fault.wrong_left_out }
   check(network, plan, [(line, line)], 1_000 * 3 * many)
 }
 
@@ -82,6 +91,9 @@ fn quiet_watches() {
     report = network.feed(5.0, :final)
     for quiet_time, watch in watches {
       if (report.crossing(watch) == :down) != (quiet_time == waited) { fail Fault.wrong_crossing }
+      is_quiet = quiet_time > waited
+      if (report.held_crossing(watch) == :down) != is_quiet { fail Fault.wrong_crossing }
+      if (report.side(watch) == :up) != is_quiet { fail Fault.wrong_side }
     }
   }
 }
