@@ -16,8 +16,7 @@ pub fn Network.save(self) -> List<u8> { Snapshot(@stages, @watchers, @final_coun
 
 // Returns a network with the plan's lines and watches. Those that the saved network had too carry
 // on where they were, wherever they are in the plan, and the others start from the next reading.
-// What the plan doesn't keep is forgotten, so check the result's `left_out` before you save over
-// it.
+// What the plan doesn't keep is forgotten, so check `left_out` before you overwrite the save.
 pub fn Network.restore(plan: Plan, save: [u8]) -> Network fails RestoreError {
   claim never panics
   claim every line: Line {
