@@ -1,5 +1,9 @@
 // What a restore says that it left out.
 import averages { LeftOut, Network, Plan }
+import ./helpers { fed }
+
+// These are enough to warm up an average of 60.
+const steady = List.filled(100, 20.0)
 
 // It has this many of one simple average, and watches each against the constant 80.
 fn load_plan(period: Int, copies: Int) -> Plan {
@@ -10,47 +14,42 @@ fn load_plan(period: Int, copies: Int) -> Plan {
   plan
 }
 
-fn save_after(count: Int, plan: Plan) -> List<u8> {
-  var network = Network(plan)
-  for _ in 0..count { network.feed(20.0, :final) }
-  network.save()
-}
-
 fn left_out(plan: Plan, save: [u8]) -> LeftOut { Network.restore(plan, save).left_out }
 
 test "a restore that keeps all of a save leaves nothing out, whatever else its plan has" {
-  save = save_after(100, load_plan(60, 2))
+  save = fed(load_plan(60, 2), steady).save()
   var changed = load_plan(60, 1)
   _ = changed.exponential(changed.readings(), 60)
   expect left_out(each(load_plan(60, 2), changed), save) == LeftOut { lines: 0, watches: 0 }
 }
 
 test "a line or a watch that's left out counts once, however often it was planned" {
-  save = save_after(100, load_plan(60, 2))
+  save = fed(load_plan(60, 2), steady).save()
   expect left_out(load_plan(30, 2), save) == LeftOut { lines: 1, watches: 1 }
   expect left_out(Plan(), save) == LeftOut { lines: 2, watches: 1 }
 }
 
 test "a watch that had no side isn't counted" {
-  expect left_out(Plan(), save_after(10, load_plan(60, 2))) == LeftOut { lines: 2, watches: 0 }
+  save = fed(load_plan(60, 2), steady[..10]).save()
+  expect left_out(Plan(), save) == LeftOut { lines: 2, watches: 0 }
 }
 
 test "repeats in the new plan don't make up for what it leaves out" {
   var plan = load_plan(60, 1)
   _ = plan.watch(plan.readings(), plan.constant(70.0))
-  expect left_out(load_plan(60, 3), save_after(100, plan)) == LeftOut { lines: 1, watches: 1 }
+  expect left_out(load_plan(60, 3), fed(plan, steady).save()) == LeftOut { lines: 1, watches: 1 }
 }
 
 test "each of a pair of bands is a line, even if they have no width" {
   var plan = Plan()
   _ = plan.bands(plan.readings(), plan.readings(), each(2.0, 0.0))
-  expect left_out(Plan(), save_after(1, plan)) == LeftOut { lines: 2, watches: 0 }
+  expect left_out(Plan(), fed(plan, [20.0]).save()) == LeftOut { lines: 2, watches: 0 }
 }
 
 test "the counts are of the restore that made the network, and aren't saved" {
   expect Network(load_plan(60, 2)).left_out == LeftOut { lines: 0, watches: 0 }
 
-  var network = Network.restore(Plan(), save_after(100, load_plan(60, 2)))
+  var network = Network.restore(Plan(), fed(load_plan(60, 2), steady).save())
   network.feed(20.0, :final)
   expect network.left_out == LeftOut { lines: 2, watches: 1 }
   expect left_out(Plan(), network.save()) == LeftOut { lines: 0, watches: 0 }

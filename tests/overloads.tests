@@ -1,41 +1,11 @@
 // What a report says of an overload that makes no crossing. Each watch is against the constant 80.
-import averages { Direction, LeftOut, Network, Plan, QuietTime, Watch }
-
-data Monitor { plan: Plan, watch: Watch }
-
-// It watches the readings, or their simple average if it's given a period.
-fn monitor(period: Int? = none, margin: F64? = none, quiet_time: QuietTime = 0) -> Monitor {
-  var plan = Plan()
-  load = period.map(n => plan.simple(plan.readings(), n)) else plan.readings()
-  slack = margin.map(size => plan.constant(size))
-  watch = plan.watch(load, plan.constant(80.0), slack, quiet_time)
-  Monitor { plan, watch }
-}
-
-// The side at each of some final readings, and each crossing, reported or held, with the number of
-// its reading.
-data Heard {
-  sides: List<Direction?>,
-  crossings: List<(Int, Direction)> = [],
-  held: List<(Int, Direction)> = [],
-}
-
-fn hear(edit network: Network, watch: Watch, readings: [F64]) -> Heard {
-  var heard = Heard { sides: [] }
-  for reading in readings {
-    report = network.feed(reading, :final)
-    heard.sides.push(report.side(watch))
-    if report.crossing(watch) is some(way) { heard.crossings.push((network.final_count, way)) }
-    if report.held_crossing(watch) is some(way) { heard.held.push((network.final_count, way)) }
-  }
-
-  heard
-}
+import averages { Direction, LeftOut, Network, Plan }
+import ./helpers { Heard, Monitor, hear, monitor }
 
 fn sides(count: Int, side: Direction?) -> List<Direction?> { List.filled(count, side) }
 
 test "an overload that's there from the start shows as a side, and not as a crossing" {
-  Monitor { plan, watch } = monitor()
+  Monitor { plan, watch } = monitor(80.0)
   (readings, wanted): (List<F64>, List<Direction?>) = each(
     ([95.0, 95.0, 95.0], [:up, :up, :up]),
     ([20.0, 20.0, 20.0], [:down, :down, :down]),
@@ -47,7 +17,7 @@ test "an overload that's there from the start shows as a side, and not as a cros
 }
 
 test "a final reading gives the side after it, and a provisional one the side before" {
-  Monitor { plan, watch } = monitor()
+  Monitor { plan, watch } = monitor(80.0)
   var network = Network(plan)
   expect network.feed(95.0, :provisional).side(watch) is none
   expect hear(edit network, watch, [95.0, 95.0, 20.0, 80.0])
@@ -59,7 +29,7 @@ test "a final reading gives the side after it, and a provisional one the side be
 }
 
 test "a side stays as it is within the margin" {
-  Monitor { plan, watch } = monitor(margin: 5.0)
+  Monitor { plan, watch } = monitor(80.0, margin: 5.0)
   var network = Network(plan)
   expect hear(edit network, watch, [20.0, 85.0, 86.0, 75.0, 74.0])
     == Heard { sides: [:down, :down, :up, :up, :down], crossings: [(3, :up), (5, :down)] }
@@ -75,7 +45,7 @@ test "an overload that begins while the margin warms up shows once it's warm" {
 }
 
 test "a kept watch has its side after a restart, and one with a new period finds its own" {
-  before = monitor(period: 60)
+  before = monitor(80.0, period: 60)
   var network = Network(before.plan)
   expect hear(edit network, before.watch, List.filled(100, 20.0))
     == Heard { sides: sides(59, none) + sides(41, :down) }
@@ -87,19 +57,19 @@ test "a kept watch has its side after a restart, and one with a new period finds
   expect hear(edit network, before.watch, overload)
     == Heard { sides: sides(48, :down) + sides(152, :up), crossings: [(149, :up)] }
 
-  after = monitor(period: 30)
+  after = monitor(80.0, period: 30)
   network = Network.restore(after.plan, save)
   expect hear(edit network, after.watch, overload)
     == Heard { sides: sides(29, none) + sides(171, :up) }
 }
 
 test "the sides show that the load fell between two ups, across a change of quiet time" {
-  before = monitor(quiet_time: 2)
+  before = monitor(80.0, quiet_time: 2)
   var network = Network(before.plan)
   expect hear(edit network, before.watch, [20.0, 95.0, 95.0, 95.0])
     == Heard { sides: [:down, :up, :up, :up], crossings: [(2, :up)] }
 
-  after = monitor(quiet_time: 3)
+  after = monitor(80.0, quiet_time: 3)
   network = Network.restore(after.plan, network.save())
   expect network.left_out == LeftOut { lines: 0, watches: 1 }
   expect network.feed(20.0, :provisional).side(after.watch) is none
@@ -108,7 +78,7 @@ test "the sides show that the load fell between two ups, across a change of quie
 }
 
 test "an overload in a quiet time is held at every reading, whether or not it outlasts it" {
-  Monitor { plan, watch } = monitor(quiet_time: 10)
+  Monitor { plan, watch } = monitor(80.0, quiet_time: 10)
   var network = Network(plan)
   expect hear(edit network, watch, [95.0, 20.0] + List.filled(10, 95.0)) == Heard {
     sides: sides(1, :up) + sides(11, :down),
@@ -123,7 +93,7 @@ test "an overload in a quiet time is held at every reading, whether or not it ou
 }
 
 test "only a final reading that's past the margin has a crossing held, even after a restart" {
-  Monitor { plan, watch } = monitor(margin: 5.0, quiet_time: 3)
+  Monitor { plan, watch } = monitor(80.0, margin: 5.0, quiet_time: 3)
   var network = Network(plan)
   expect hear(edit network, watch, [20.0, 95.0, 75.0])
     == Heard { sides: [:down, :up, :up], crossings: [(2, :up)] }

@@ -1,51 +1,30 @@
 // Watches that have a quiet time. Each is of the readings against the constant 10.
-import averages { Direction, LeftOut, Network, Plan, QuietTime, Watch }
+import averages { LeftOut, Network, Plan, QuietTime }
 import codec
-
-fn watch_ten(edit plan: Plan, quiet_time: QuietTime?) -> Watch {
-  ten = plan.constant(10.0)
-  given = quiet_time else return plan.watch(plan.readings(), ten)
-  plan.watch(plan.readings(), ten, quiet_time: given)
-}
-
-// Feeds the readings as final, and returns each crossing with the number of its reading.
-fn crossings(take network: Network, watch: Watch, readings: [F64]) -> List<(Int, Direction)> {
-  var found = List<(Int, Direction)>()
-  for reading in readings {
-    report = network.feed(reading, :final)
-    if report.crossing(watch) is some(direction) { found.push((network.final_count, direction)) }
-  }
-
-  found
-}
-
-fn crossings_of_ten(quiet_time: QuietTime, readings: [F64]) -> List<(Int, Direction)> {
-  var plan = Plan()
-  watch = watch_ten(edit plan, quiet_time)
-  crossings(Network(plan), watch, readings)
-}
+import ./helpers { Crossings, Monitor, crossings, fed, monitor, watch_threshold }
 
 test "a quiet time holds back only its own watch, and one of 0 is the same as none" {
   var plan = Plan()
-  watches = [watch_ten(edit plan, 3), watch_ten(edit plan, 0), watch_ten(edit plan, none)]
+  quiet_times: List<QuietTime?> = [3, 0, none]
+  watches = quiet_times.map(quiet_time => watch_threshold(edit plan, 10.0, quiet_time: quiet_time))
   found = watches.map(watch => crossings(Network(plan), watch, [5.0, 15.0, 5.0, 15.0, 15.0, 5.0]))
   expect found[0] == [(2, :up), (6, :down)]
   expect found[each(1, 2)] == [(2, :up), (3, :down), (4, :up), (6, :down)]
 }
 
 test "each crossing starts a quiet time" {
-  expect crossings_of_ten(2, [5.0, 15.0, 5.0, 15.0, 5.0, 15.0, 5.0, 15.0])
+  expect monitor(10.0, quiet_time: 2).crossings([5.0, 15.0, 5.0, 15.0, 5.0, 15.0, 5.0, 15.0])
     == [(2, :up), (5, :down), (8, :up)]
 }
 
 test "a quiet time can be as long as a period, but not negative" {
-  expect crossings_of_ten(Int.max_value(), [15.0, 5.0, 15.0, 5.0]) == [(2, :down)]
+  expect monitor(10.0, quiet_time: Int.max_value()).crossings([15.0, 5.0, 15.0, 5.0])
+    == [(2, :down)]
   expect QuietTime.of(-1) is none
 }
 
 test "neither a first side nor a pending crossing starts a quiet time" {
-  var plan = Plan()
-  watch = watch_ten(edit plan, 2)
+  Monitor { plan, watch } = monitor(10.0, quiet_time: 2)
   var network = Network(plan)
   expect network.feed(5.0, :final).crossing(watch) is none
   expect network.feed(15.0, :provisional).pending_crossing(watch) == :up
@@ -53,8 +32,7 @@ test "neither a first side nor a pending crossing starts a quiet time" {
 }
 
 test "nothing is pending in a quiet time, and only final readings use it up" {
-  var plan = Plan()
-  watch = watch_ten(edit plan, 2)
+  Monitor { plan, watch } = monitor(10.0, quiet_time: 2)
   var network = Network(plan)
   expect network.feed(5.0, :final).crossing(watch) is none
   expect network.feed(15.0, :final).crossing(watch) == :up
@@ -77,36 +55,26 @@ test "a watch can have both a margin and a quiet time" {
 }
 
 test "a line that went across in a quiet time crosses after it, and that starts another" {
-  expect crossings_of_ten(2, [5.0, 15.0, 5.0, 5.0, 5.0, 15.0, 15.0, 15.0])
+  expect monitor(10.0, quiet_time: 2).crossings([5.0, 15.0, 5.0, 5.0, 5.0, 15.0, 15.0, 15.0])
     == [(2, :up), (5, :down), (8, :up)]
 }
 
 test "a line that's back or level by the end of a quiet time hasn't crossed" {
-  expect crossings_of_ten(2, [5.0, 15.0, 5.0, 5.0, each(15.0, 10.0), 15.0]) == [(2, :up)]
-}
-
-fn save_after(quiet_time: QuietTime?, readings: [F64]) -> List<u8> {
-  var plan = Plan()
-  _ = watch_ten(edit plan, quiet_time)
-  var network = Network(plan)
-  for reading in readings { network.feed(reading, :final) }
-  network.save()
+  expect monitor(10.0, quiet_time: 2).crossings([5.0, 15.0, 5.0, 5.0, each(15.0, 10.0), 15.0])
+    == [(2, :up)]
 }
 
 // Restores the save under a plan with a watch for each quiet time, and returns each one's
 // crossings.
-fn restored_crossings(
-  save: [u8],
-  quiet_times: [QuietTime?],
-  readings: [F64],
-) -> List<List<(Int, Direction)>> {
+fn restored_crossings(save: [u8], quiet_times: [QuietTime?], readings: [F64]) -> List<Crossings> {
   var plan = Plan()
-  watches = quiet_times.map(quiet_time => watch_ten(edit plan, quiet_time))
+  watches = quiet_times.map(quiet_time => watch_threshold(edit plan, 10.0, quiet_time: quiet_time))
   watches.map(watch => crossings(Network.restore(plan, save), watch, readings))
 }
 
 test "a restore keeps only the watch that has the same quiet time" {
-  expect restored_crossings(save_after(2, [5.0]), [3, 2, none], [15.0]) == [[], [(2, :up)], []]
+  save = fed(monitor(10.0, quiet_time: 2).plan, [5.0]).save()
+  expect restored_crossings(save, [3, 2, none], [15.0]) == [[], [(2, :up)], []]
 }
 
 // The package wrote this before it had quiet times, after the reading 5.
@@ -118,7 +86,7 @@ const older_save = [
 test "a watch that was saved before there were quiet times has one of 0, and is saved as it was" {
   save = codec.from_hex(older_save.join("")) else panic("it's written in hex")
   expect restored_crossings(save, [none, 0, 1], [15.0]) == [[(2, :up)], [(2, :up)], []]
-  expect save_after(each(0, none), [5.0]) == save
+  expect fed(monitor(10.0, quiet_time: each(0, none)).plan, [5.0]).save() == save
 }
 
 // Users hold saves like this one, so it has to go on being read.
@@ -128,7 +96,7 @@ const version_2 = [
 ]
 
 test "a kept watch has the rest of its quiet time, and a new one isn't quiet" {
-  save = save_after(3, [5.0, 15.0, 5.0])
+  save = fed(monitor(10.0, quiet_time: 3).plan, [5.0, 15.0, 5.0]).save()
   expect codec.hex(save) == version_2.join("")
   expect restored_crossings(save, [3, 3, 4], [15.0, 5.0, 5.0])
     == [[(6, :down)], [(6, :down)], [(5, :down)]]
@@ -139,14 +107,14 @@ test "a restore says what it left out of a stored save, in either version" {
   save = codec.from_hex(hex) else panic("it's written in hex")
   var plan = Plan()
   expect Network.restore(plan, save).left_out == LeftOut { lines: 1, watches: 1 }
-  _ = watch_ten(edit plan, 3 - quiet_time)
+  _ = watch_threshold(edit plan, 10.0, quiet_time: 3 - quiet_time)
   expect Network.restore(plan, save).left_out == LeftOut { lines: 0, watches: 1 }
-  _ = watch_ten(edit plan, quiet_time)
+  _ = watch_threshold(edit plan, 10.0, quiet_time: quiet_time)
   expect Network.restore(plan, save).left_out == LeftOut { lines: 0, watches: 0 }
 }
 
 test "the longest quiet time is kept, and told from the next longest" {
   longest = Int.max_value()
-  save = save_after(longest, [15.0, 5.0])
+  save = fed(monitor(10.0, quiet_time: longest).plan, [15.0, 5.0]).save()
   expect restored_crossings(save, [longest, longest - 1], [15.0, 5.0]) == [[], [(4, :down)]]
 }

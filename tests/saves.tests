@@ -1,5 +1,6 @@
 // Examples of each rule for saving and restoring.
 import averages { Direction, Line, Network, Plan, Report, Watch }
+import ./helpers { fed }
 
 data Sample { plan: Plan, lines: List<Line>, watches: List<Watch> = [] }
 
@@ -21,12 +22,6 @@ fn plan_b() -> Sample {
   one = plan.constant(1.0)
   watches: List<Watch> = [plan.watch(readings, mean, margin: one), plan.watch(readings, mean)]
   Sample { plan, lines: [short, exponential, mean, chained, gap, one], watches }
-}
-
-fn fed(plan: Plan, readings: [F64]) -> Network {
-  var network = Network(plan)
-  for reading in readings { network.feed(reading, :final) }
-  network
 }
 
 fn save_s() -> List<u8> { fed(plan_a().plan, [3.0, 6.0, 9.0]).save() }
