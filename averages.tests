@@ -238,3 +238,40 @@ test "thin bands tell a turn from rounding, where two lines are level on paper" 
   fallen = crossed(plan, falls, readings)
   expect fallen[..5_000].all(crossing => crossing is none) and fallen[5_000] == :down
 }
+
+test "each refusal of a line or a reading says what's wrong" {
+  var plan = Plan(), network = Network(plan), told = List<Text>()
+  _ = plan.constant(F64.nan()) catch error { told.push("{error}") }
+  _ = plan.scaled(plan.readings(), 1e41) catch error { told.push("{error}") }
+  _ = plan.adaptive(plan.readings(), 10, fast: 30, slow: 2) catch error { told.push("{error}") }
+  _ = plan.adaptive(plan.readings(), Int.max_value()) catch error { told.push("{error}") }
+  _ = network.feed(F64.nan(), :final) catch error { told.push("{error}") }
+  expect told == [
+    "a plan's numbers have to be between -1e100 and 1e100, but one was NaN",
+    "the line could overflow, since readings of up to 1e100 could take it past 1e140",
+    "an adaptive average's fast period can't be longer than its slow one",
+    "the line would need more readings than an Int can count",
+    "a reading has to be between -1e100 and 1e100, but was NaN",
+  ]
+}
+
+test "a report keeps its mark and its answers after later readings" {
+  var plan = Plan()
+  mean = plan.simple(plan.readings(), 2)
+  watch = plan.watch(plan.readings(), plan.constant(80.0), quiet_time: 2)
+  var network = Network(plan)
+  reports = [
+    network.feed(20.0, :final),
+    network.feed(90.0, :provisional),
+    network.feed(100.0, :final),
+    network.feed(40.0, :final),
+  ]
+
+  for _ in 0..2 { network.feed(0.0, :final) }
+  expect reports.map(report => report.mark) == [:final, :provisional, :final, :final]
+  expect reports.map(report => report.value(mean)) == [none, 55.0, 60.0, 70.0]
+  expect reports.map(report => report.side(watch)) == [:down, :down, :up, :up]
+  expect reports.map(report => report.pending_crossing(watch)) == [none, :up, none, none]
+  expect reports.map(report => report.crossing(watch)) == [none, none, :up, none]
+  expect reports.map(report => report.held_crossing(watch)) == [none, none, none, :down]
+}

@@ -126,6 +126,21 @@ test "a forged save can't keep a watch quiet for longer than its quiet time" {
   expect Network.restore(chosen.plan, forged.sealed()) fails :damaged
 }
 
+test "a quiet watch that's forged with no quiet time is left out, and not taken for another" {
+  chosen = sample()
+  network = chosen.after(4)
+  var forged = snapshot_of(network)
+  for watched, side in copy forged.sides {
+    forged.quiet_watches[(watched, 0)] = Standing {
+      side: if side is :up { :down } else { :up },
+      quiet_left: 0,
+    }
+  }
+
+  restored = Network.restore(chosen.plan, forged.sealed())
+  expect restored.left_out.watches == 2 and restored.save() == network.save()
+}
+
 test "a save keeps within its size, even with a starting sum that has digits at every size" {
   var plan = Plan()
   for period in 1_000..1_100 { _ = plan.exponential(plan.readings(), period) }

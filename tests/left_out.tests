@@ -1,6 +1,6 @@
 // What a restore says that it left out.
 import averages { LeftOut, Network, Plan }
-import ./helpers { fed }
+import ./helpers { Heard, crossings, fed, hear }
 
 // These are enough to warm up an average of 60.
 const steady = List.filled(100, 20.0)
@@ -53,4 +53,30 @@ test "the counts are of the restore that made the network, and aren't saved" {
   network.feed(20.0, :final)
   expect network.left_out == LeftOut { lines: 2, watches: 1 }
   expect left_out(Plan(), network.save()) == LeftOut { lines: 0, watches: 0 }
+}
+
+test "a line that's watched against itself never has a side to lose" {
+  var plan = Plan()
+  watch = plan.watch(plan.readings(), plan.readings())
+  var network = Network(plan)
+  expect hear(edit network, watch, [20.0, 95.0, 20.0]) == Heard { sides: [none, none, none] }
+  expect left_out(Plan(), network.save()) == LeftOut { lines: 0, watches: 0 }
+}
+
+test "to a restore, a quiet time of 0 is the same as none, but a margin of 0 isn't" {
+  var plain = Plan()
+  (readings, limit, zero) = (plain.readings(), plain.constant(80.0), plain.constant(0.0))
+  var timed = copy plain, margined = copy plain
+  _ = plain.watch(readings, limit)
+  save = fed(plain, [20.0]).save()
+
+  kept = timed.watch(readings, limit, quiet_time: 0)
+  var network = Network.restore(timed, save)
+  expect network.left_out == LeftOut { lines: 0, watches: 0 }
+  expect crossings(network, kept, [95.0]) == [(2, :up)]
+
+  fresh = margined.watch(readings, limit, margin: zero)
+  network = Network.restore(margined, save)
+  expect network.left_out == LeftOut { lines: 0, watches: 1 }
+  expect hear(edit network, fresh, [95.0]) == Heard { sides: [:up] }
 }

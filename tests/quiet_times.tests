@@ -1,7 +1,7 @@
-// Watches that have a quiet time. Each is of the readings against the constant 10.
+// Watches that have a quiet time.
 import averages { LeftOut, Network, Plan, QuietTime }
 import codec
-import ./helpers { Crossings, Monitor, crossings, fed, monitor, watch_threshold }
+import ./helpers { Crossings, Heard, Monitor, crossings, fed, hear, monitor, watch_threshold }
 
 test "a quiet time holds back only its own watch, and one of 0 is the same as none" {
   var plan = Plan()
@@ -117,4 +117,32 @@ test "the longest quiet time is kept, and told from the next longest" {
   longest = Int.max_value()
   save = fed(monitor(10.0, quiet_time: longest).plan, [15.0, 5.0]).save()
   expect restored_crossings(save, [longest, longest - 1], [15.0, 5.0]) == [[], [(4, :down)]]
+}
+
+fn version_of(network: Network) -> u32? { network.save().le32(8) }
+
+test "a save is in version 2 only while a watch with a quiet time has a side" {
+  plain = monitor(80.0).plan
+  var both = copy plain
+  _ = watch_threshold(edit both, 80.0, quiet_time: 2)
+  expect version_of(Network(both)) == 1 and version_of(fed(both, [20.0])) == 2
+
+  network = Network.restore(plain, fed(both, [20.0]).save())
+  expect network.left_out == LeftOut { lines: 0, watches: 1 }
+  expect version_of(network) == 1 and network.save() == fed(plain, [20.0]).save()
+}
+
+test "each repeat of a kept watch has the rest of its quiet time, wherever its lines are" {
+  before = monitor(80.0, period: 2, quiet_time: 2)
+  var saved = Network(before.plan)
+  expect hear(edit saved, before.watch, [20.0, 20.0, 160.0]).crossings == [(3, :up)]
+
+  var plan = Plan()
+  limit = plan.constant(80.0)
+  means = [plan.simple(plan.readings(), 2), plan.simple(plan.readings(), 2)]
+  watches = means.map(mean => plan.watch(mean, limit, quiet_time: 2))
+  var network = Network.restore(plan, saved.save())
+  expect network.left_out == LeftOut { lines: 0, watches: 0 }
+  expect hear(edit network, watches[each(0, 1)], [20.0, 20.0, 20.0])
+    == Heard { sides: [:up, :up, :down], crossings: [(6, :down)], held: [(5, :down)] }
 }
