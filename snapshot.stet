@@ -8,11 +8,11 @@ import ./envelope { RestoreError }
 import ./smoothers/memory { Memory, Settings, memory_of, resumed, settings_of }
 import ./stages { Formula, Stage, in_step, reaches_hold }
 
-// Each line is here once, however often the network had it, and its position in `lines` is its id.
-// A watch that has no side yet is left out, since a new one is no different.
-pub data Snapshot {
-  final_count: Size,
-  lines: Map<Recipe, Progress>,
+// Each line and each watch is here once, however often the network had it. A line's id is its
+// position in `lines`, and watches have ids of their own, from 0 up to `watch_count`.
+pub type Snapshot {
+  pub final_count: Size,
+  pub lines: Map<Recipe, Progress>,
   sides: Map<Watched, Direction>,  // The watches that have no quiet time.
   quiet_watches: Map<(Watched, QuietTime), Standing> = Map(),  // Version 2 added these.
 }
@@ -41,6 +41,10 @@ data Progress { is_warm: Bool, memory: Memory? }
 
 data Watched { line: Id, other: Id, margin: Id? }
 
+// All that makes two watches the same.
+data WatchRecipe { watched: Watched, quiet_time: QuietTime }
+
+// All that a watch remembers, once it has a side.
 data Standing { side: Direction, quiet_left: QuietTime }
 
 // How many of the saved lines and watches a plan doesn't keep.
@@ -62,11 +66,52 @@ fn recipe_of(formula: Formula, ids: [Id?]) -> Recipe? {
   }
 }
 
-fn watched_by(watcher: Watcher, ids: [Id?]) -> Watched? {
+fn watch_recipe_of(watcher: Watcher, ids: [Id?]) -> WatchRecipe? {
   proved require watcher.is_within(ids.size)
 
   margin: Id? = if watcher.margin is some(at) { try ids[at] } else { none }
-  Watched { line: try ids[watcher.line], other: try ids[watcher.other], margin }
+  watched = Watched { line: try ids[watcher.line], other: try ids[watcher.other], margin }
+  WatchRecipe { watched, quiet_time: watcher.quiet_time }
+}
+
+fn Snapshot.watch_count(self) -> Size { @sides.size + @quiet_watches.size }
+
+fn Snapshot.put_watch(edit self, recipe: WatchRecipe, standing: Standing) {
+  WatchRecipe { watched, quiet_time } = recipe
+  if quiet_time == 0 {
+    @sides[watched] = standing.side
+  } else {
+    @quiet_watches[(watched, quiet_time)] = standing
+  }
+}
+
+// Returns the id and the standing of the watch that was saved with this recipe, if one was.
+fn Snapshot.find_watch(self, recipe: WatchRecipe) -> (Id, Standing)? {
+  claim if result is some((id, _)) { id < @watch_count() }
+  claim every id in 0..@watch_count() {
+    (result is some((found, _)) and found == id) == @has_recipe(id, recipe)
+  }
+
+  WatchRecipe { watched, quiet_time } = recipe
+  if quiet_time == 0 {
+    at = try @sides.position(watched)
+    (at, Standing { side: @sides.value_at(at), quiet_left: 0 })
+  } else {
+    at = try @quiet_watches.position((watched, quiet_time))
+    (@sides.size + at, @quiet_watches.value_at(at))
+  }
+}
+
+// Whether the watch with this id was saved with this recipe. One that's forged as a quiet watch
+// with no quiet time has no recipe, so every plan leaves it out.
+spec fn Snapshot.has_recipe(self, id: Int, recipe: WatchRecipe) -> Bool {
+  0 <= id < @watch_count()
+    and if id < @sides.size {
+      recipe.quiet_time == 0 and @sides.key_at(id) == recipe.watched
+    } else {
+      recipe.quiet_time > 0
+        and @quiet_watches.key_at(id - @sides.size) == (recipe.watched, recipe.quiet_time)
+    }
 }
 
 // `age` is how many of the final readings these stages have had.
@@ -90,21 +135,14 @@ pub fn Snapshot.new(
     ids.push(lines.position(recipe))
   }
 
-  var sides = Map<Watched, Direction>(), quiet_watches = Map<(Watched, QuietTime), Standing>()
+  var snapshot = Snapshot { final_count, lines, sides: Map() }
   for watcher in watchers {
-    watched = watched_by(watcher, ids) else panic("every stage has an id")
-    side = watcher.side else continue
-    if watcher.quiet_time == 0 {
-      sides[watched] = side
-    } else {
-      quiet_watches[(watched, watcher.quiet_time)] = Standing {
-        side,
-        quiet_left: watcher.quiet_left,
-      }
-    }
+    side = watcher.side else continue  // With no side, it's no different from a new one.
+    recipe = watch_recipe_of(watcher, ids) else panic("every stage has an id")
+    snapshot.put_watch(recipe, Standing { side, quiet_left: watcher.quiet_left })
   }
 
-  Snapshot { final_count, lines, sides, quiet_watches }
+  snapshot
 }
 
 // Returns a save in the oldest version that can hold it, so that a program with no quiet times can
@@ -134,7 +172,7 @@ fn progress_of(stage: Stage, age: Size) -> Progress {
 // what that leaves out. Warm-ups count from now. Returns none if what was saved of a kept line or
 // watch isn't safe to run.
 pub fn Snapshot.resume(
-  take self,
+  self,
   planned: [Stage],
   watchers: [Watcher],
 ) -> (List<Stage>, List<Watcher>, LeftOut)? {
@@ -154,65 +192,62 @@ pub fn Snapshot.resume(
   var ids = List<Id?>()
   for stage in planned { ids.push(@id_of(stage.formula, ids)) }
   stages = try @stages_for(planned, ids)
-  var resumed_watchers = List<Watcher>()
-  for watcher in watchers { resumed_watchers.push(try @watcher_for(watcher, ids)) }
-  (stages, resumed_watchers, @left_out(watchers, ids))
+  (resumed_watchers, watches) = try @watchers_for(watchers, ids)
+  (stages, resumed_watchers, LeftOut { lines: count_left_out(@lines.size, ids), watches })
 }
 
-// Counts the saved lines that aren't among `ids`, and the saved watches that aren't among these.
-fn Snapshot.left_out(take self, watchers: [Watcher], ids: [Id?]) -> LeftOut {
-  proved require every watcher in watchers { watcher.is_within(ids.size) }
-  proved require every id in ids {
-    if id is some(kept) { kept < @lines.size }
+// Counts the saved ids, from 0 up to `saved_count`, that aren't among those that a plan matched.
+fn count_left_out(saved_count: Size, matched: [Id?]) -> Size {
+  proved require every id in matched {
+    if id is some(kept) { kept < saved_count }
   }
 
-  spec saved = old self
-  claim (result.lines == 0) == every id in 0..saved.lines.size { ids.has(id) }
-  claim (result.watches == 0) == saved.has_only(watchers, ids)
+  claim (result == 0) == every id in 0..saved_count { matched.has(id) }
 
-  var is_kept = List.filled(@lines.size, false)
-  for at, id in ids {
-    invariant is_kept.size == saved.lines.size
-    invariant every line in 0..is_kept.size { is_kept[line] == ids[..at].has(line) }
+  var is_kept = List.filled(saved_count, false)
+  for at, id in matched {
+    invariant is_kept.size == saved_count
+    invariant every saved in 0..saved_count { is_kept[saved] == matched[..at].has(saved) }
 
     if id is some(kept) { is_kept[kept] = true }
   }
 
-  for at, watcher in watchers {
-    invariant every key: Watched {
-      @sides.has(key) == (saved.sides.has(key) and not is_among(key, 0, watchers[..at], ids))
-    }
+  is_kept.count(kept => not kept)
+}
 
-    invariant every key: (Watched, QuietTime) {
-      @quiet_watches.has(key)
-        == (saved.quiet_watches.has(key)
-          and not (key.1 > 0 and is_among(key.0, key.1, watchers[..at], ids)))
-    }
+// Returns the watchers as they carry on, and how many saved watches aren't among them. Returns none
+// if the save would keep one quiet for longer than its quiet time.
+fn Snapshot.watchers_for(self, planned: [Watcher], ids: [Id?]) -> (List<Watcher>, Size)? {
+  proved require every watcher in planned { watcher.is_within(ids.size) }
 
-    watched = watched_by(watcher, ids) else continue
-    if watcher.quiet_time == 0 {
-      @sides.swap_remove(watched)
-    } else {
-      @quiet_watches.swap_remove((watched, watcher.quiet_time))
+  claim if result is some((watchers, _)) {
+    watchers.size == planned.size and every at, watcher in watchers {
+      watcher == Watcher { ..planned[at], side: watcher.side, quiet_left: watcher.quiet_left }
     }
   }
 
-  LeftOut { lines: is_kept.count(kept => not kept), watches: @sides.size + @quiet_watches.size }
+  claim if result is some((_, left_out)) {
+    (left_out == 0) == every id in 0..@watch_count() { @is_among(id, planned, ids) }
+  }
+
+  var watchers = copy planned, matched = List<Id?>.filled(planned.size, none)
+  for at, watcher in planned {
+    recipe = watch_recipe_of(watcher, ids) else continue
+    (id, Standing { side, quiet_left }) = @find_watch(recipe) else continue
+    if quiet_left > watcher.quiet_time { return none }
+    watchers[at] = Watcher { ..watcher, side, quiet_left }
+    matched[at] = id
+  }
+
+  (watchers, count_left_out(@watch_count(), matched))
 }
 
-// Whether each saved watch is one of these.
-spec fn Snapshot.has_only(self, watchers: [Watcher], ids: [Id?]) -> Bool {
-  (every watched, _ in @sides { is_among(watched, 0, watchers, ids) })
-    and every (watched, quiet_time), _ in @quiet_watches {
-      quiet_time > 0 and is_among(watched, quiet_time, watchers, ids)
-    }
-}
-
-spec fn is_among(watched: Watched, quiet_time: Int, watchers: [Watcher], ids: [Id?]) -> Bool {
+// Whether the saved watch with this id is one of these.
+spec fn Snapshot.is_among(self, id: Int, watchers: [Watcher], ids: [Id?]) -> Bool {
   any watcher in watchers {
     watcher.is_within(ids.size)
-      and watched_by(watcher, ids) == watched
-      and watcher.quiet_time == quiet_time
+      and watch_recipe_of(watcher, ids) is some(recipe)
+      and @has_recipe(id, recipe)
   }
 }
 
@@ -278,17 +313,6 @@ fn Snapshot.id_of(self, formula: Formula, ids: [Id?]) -> Id? {
   proved require formula.is_within(ids.size)
 
   try @lines.position(try recipe_of(formula, ids))
-}
-
-// Returns none if the save would keep the watch quiet for longer than its quiet time.
-fn Snapshot.watcher_for(self, planned: Watcher, ids: [Id?]) -> Watcher? {
-  proved require planned.is_within(ids.size)
-
-  watched = watched_by(planned, ids) else return planned
-  if planned.quiet_time == 0 { return Watcher { ..planned, side: @sides.get(watched) } }
-  saved = @quiet_watches.get((watched, planned.quiet_time)) else return planned
-  if saved.quiet_left > planned.quiet_time { return none }
-  Watcher { ..planned, side: saved.side, quiet_left: saved.quiet_left }
 }
 
 // The warm-up is worked out and not saved, so that a forged save can't put it out of step.
