@@ -9,8 +9,10 @@ must only panic explicitly
 part handles, plan, saves
 
 import xxh { xxh64 }
+import ./capture
 import ./crossings { Status, Watcher }
 import ./envelope
+import ./resume
 import ./smoothers/adaptive { Adaptive }
 import ./smoothers/deviation { Deviation }
 import ./smoothers/exponential { Exponential }
