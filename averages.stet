@@ -8,10 +8,10 @@ must only panic explicitly
 
 part handles, plan, saves
 
-import xxh { xxh64 }
 import ./capture
 import ./crossings { Status, Watcher }
 import ./envelope
+import ./recipes { line_fingerprint, recipe_of, watch_fingerprint, watch_recipe_of }
 import ./resume
 import ./smoothers/adaptive { Adaptive }
 import ./smoothers/deviation { Deviation }

@@ -1,30 +1,31 @@
 // Takes a snapshot of a network's stages and watchers.
 import ./crossings { Watcher }
-import ./recipes { Id, Recipe, recipe_of, watch_recipe_of }
+import ./recipes { Recipe, recipe_of, watch_recipe_of }
 import ./smoothers/memory { memory_of }
-import ./snapshot { Progress, Snapshot, Standing }
+import ./snapshot { Id, Progress, Snapshot, Standing }
 import ./stages { Stage, in_step }
 
 // `age` is how many of the final readings these stages have had.
 pub fn snapshot_of(stages: [Stage], watchers: [Watcher], final_count: Size, age: Size) -> Snapshot {
   proved require in_step(stages, age), every watcher in watchers { watcher.is_within(stages.size) }
 
-  var lines = Map<Recipe, Progress>(), ids = List<Id?>()
+  var lines = Map<Recipe<Id>, Progress>(), ids = List<Id>()
   for stage in stages {
     if stage.formula is :repeated(first) {
       ids.push(ids[first])
       continue
     }
 
-    recipe = recipe_of(stage.formula, ids) else panic("every earlier stage has an id")
-    if not lines.has(recipe) { lines[recipe] = progress_of(stage, age) }
-    ids.push(lines.position(recipe))
+    recipe = recipe_of(stage.formula, place => ids.get(place)) else panic("inputs come first")
+    id = lines.position(recipe) else lines.size
+    if id == lines.size { lines[recipe] = progress_of(stage, age) }
+    ids.push(id)
   }
 
   var snapshot = Snapshot(final_count, lines)
   for watcher in watchers {
     side = watcher.side else continue  // With no side, it's no different from a new one.
-    recipe = watch_recipe_of(watcher, ids) else panic("every stage has an id")
+    recipe = watch_recipe_of(watcher, place => ids.get(place)) else panic("every stage has an id")
     snapshot.put_watch(recipe, Standing { side, quiet_left: watcher.quiet_left })
   }
 

@@ -13,18 +13,23 @@ Watch is Equal
 
 // The fingerprints of the lines and watches that a plan has given out, in order. An index alone
 // would find something else in another plan. A plan can be copied, so it can't have an id of its
-// own, and a fingerprint is instead a hash of a recipe: a text with all that decides the values.
-// An F64 goes in by its bits, since 0 and -0 print alike.
+// own, and a fingerprint is instead a hash of a recipe.
 type Handles { lines: List<u64> = [], watches: List<u64> = [] }
 
-fn Handles.add_line(edit self, recipe: Str) -> Line {
-  line = Line { index: @lines.size, fingerprint: xxh64(recipe) }
+fn Handles.add_line(edit self, formula: Formula) -> Line {
+  proved require formula.is_within(@lines.size)
+
+  recipe = recipe_of(formula, place => @lines.get(place)) else panic("a plan repeats no stage")
+  line = Line { index: @lines.size, fingerprint: line_fingerprint(recipe) }
   @lines.push(line.fingerprint)
   line
 }
 
-fn Handles.add_watch(edit self, recipe: Str) -> Watch {
-  watch = Watch { index: @watches.size, fingerprint: xxh64(recipe) }
+fn Handles.add_watch(edit self, watcher: Watcher) -> Watch {
+  proved require watcher.is_within(@lines.size)
+
+  recipe = watch_recipe_of(watcher, place => @lines.get(place)) else panic("its lines come first")
+  watch = Watch { index: @watches.size, fingerprint: watch_fingerprint(recipe) }
   @watches.push(watch.fingerprint)
   watch
 }

@@ -60,7 +60,7 @@ PlanError is Shown {
 pub fn Plan.new() -> Plan {
   Plan {
     stages: [Stage { formula: :readings, warm_up: 1, reach: largest_reading }],
-    handles: Handles { lines: [xxh64("readings")] },
+    handles: Handles { lines: [line_fingerprint(:readings)] },
   }
 }
 
@@ -90,7 +90,7 @@ pub fn Plan.simple(edit self, source: Line, period: Period) -> Line fails PlanEr
 
   claim if succeeds { @reach(result) == @reach(source) }
 
-  @smooth(source, :simple(Simple(period)), "simple {period}")
+  @smooth(source, :simple(Simple(period)))
 }
 
 // Adds the mean of the source's last `period` values, weighted from 1 for the oldest up to `period`
@@ -106,7 +106,7 @@ pub fn Plan.weighted(edit self, source: Line, period: Period) -> Line fails Plan
 
   claim if succeeds { @reach(result) == @reach(source) }
 
-  @smooth(source, :weighted(Weighted(period)), "weighted {period}")
+  @smooth(source, :weighted(Weighted(period)))
 }
 
 // Adds an average that starts at the mean of the source's first `period` values, and then moves
@@ -122,7 +122,7 @@ pub fn Plan.exponential(edit self, source: Line, period: Period) -> Line fails P
 
   claim if succeeds { @reach(result) == @reach(source) }
 
-  @smooth(source, :exponential(Exponential(period)), "exponential {period}")
+  @smooth(source, :exponential(Exponential(period)))
 }
 
 // Adds Kaufman's adaptive average. It compares how far the source got in its last `period` steps
@@ -147,7 +147,7 @@ pub fn Plan.adaptive(
 
   // Swapped periods would give an average that chases noise and ignores trends.
   if fast > slow { fail :fast_exceeds_slow }
-  @smooth(source, :adaptive(Adaptive(period, fast, slow)), "adaptive {period} {fast} {slow}")
+  @smooth(source, :adaptive(Adaptive(period, fast, slow)))
 }
 
 // Adds the population standard deviation of the source's last `period` values.
@@ -162,7 +162,7 @@ pub fn Plan.deviation(edit self, source: Line, period: Period) -> Line fails Pla
 
   claim if succeeds { @reach(result) == @reach(source) }
 
-  @smooth(source, :deviation(Deviation(period)), "deviation {period}")
+  @smooth(source, :deviation(Deviation(period)))
 }
 
 // Adds a level line, such as a threshold.
@@ -174,8 +174,11 @@ pub fn Plan.constant(edit self, value: F64) -> Line fails PlanError {
   }
 
   if not is_in_range(value) { fail :bad_number(value) }
-  add_stage(edit @stages, Stage { formula: :constant(value), warm_up: 1, reach: value.abs() })
-  @handles.add_line("constant {value.bits()}")
+  add_stage(edit @stages, edit @handles, Stage {
+    formula: :constant(value),
+    warm_up: 1,
+    reach: value.abs(),
+  })
 }
 
 // Adds `source` times `factor`.
@@ -196,13 +199,11 @@ pub fn Plan.scaled(edit self, source: Line, factor: F64) -> Line fails PlanError
 
   if not is_in_range(factor) { fail :bad_number(factor) }
   reach = factor.abs() * @reach(source)
-  add_stage(edit @stages, Stage {
+  add_stage(edit @stages, edit @handles, Stage {
     formula: :scaled(source.index, factor),
     warm_up: @warm_up(source),
     reach,
   })
-
-  @handles.add_line("{source.fingerprint} scaled {factor.bits()}")
 }
 
 // Adds `left` plus `right`.
@@ -286,16 +287,9 @@ pub fn Plan.watch(
 
   claim @has_watch(result) and @watches(result, line, other, margin, quiet_time)
 
-  @watchers.push(Watcher {
-    line: line.index,
-    other: other.index,
-    margin: margin?.index,
-    quiet_time,
-  })
-
-  by_margin = margin.map(given => " by {given.fingerprint}") else ""
-  quietly = if quiet_time > 0 { " quiet for {quiet_time}" } else { "" }
-  @handles.add_watch("{line.fingerprint} against {other.fingerprint}{by_margin}{quietly}")
+  watcher = Watcher { line: line.index, other: other.index, margin: margin?.index, quiet_time }
+  @watchers.push(watcher)
+  @handles.add_watch(watcher)
 }
 
 internal fn Plan.has(self, line: Line) -> Bool { @handles.has(line) }
@@ -307,18 +301,15 @@ fn Plan.reach(self, line: Line) -> F64 {
 }
 
 // A smoother is given nothing until its source has warmed up, so their waits add up.
-fn Plan.smooth(edit self, source: Line, take smoother: Smoother, recipe: Str) -> Line
-    fails PlanError {
+fn Plan.smooth(edit self, source: Line, take smoother: Smoother) -> Line fails PlanError {
   require @has(source)
 
   warm_up = @warm_up(source).checked_add(smoother.missing()) else fail :warm_up_too_long
-  add_stage(edit @stages, Stage {
+  add_stage(edit @stages, edit @handles, Stage {
     formula: :smoothed(source.index, smoother),
     warm_up,
     reach: @reach(source),
   })
-
-  @handles.add_line("{source.fingerprint} {recipe}")
 }
 
 // Two inputs warm up side by side, so the slower one decides.
@@ -326,19 +317,21 @@ fn Plan.combine(edit self, left: Line, operation: Operation, right: Line) -> Lin
   require @has(left), @has(right)
   proved require operation.is_in_range()
 
-  add_stage(edit @stages, Stage {
+  add_stage(edit @stages, edit @handles, Stage {
     formula: :combined(left.index, operation, right.index),
     warm_up: max(@warm_up(left), @warm_up(right)),
     reach: operation.reach(@reach(left), @reach(right)),
   })
-
-  name = if operation is :offset(factor) { "offset {factor.bits()}" } else { "{operation}" }
-  @handles.add_line("{left.fingerprint} {name} {right.fingerprint}")
 }
 
-fn add_stage(edit stages: List<Stage>, take stage: Stage) fails PlanError {
+fn add_stage(edit stages: List<Stage>, edit handles: Handles, take stage: Stage) -> Line
+    fails PlanError {
+  proved require stage.formula.is_within(handles.lines.size)
+
   if stage.reach > largest_reach { fail :could_overflow }
+  line = handles.add_line(stage.formula)
   stages.push(stage)
+  line
 }
 
 // How far from 0 the sum of two numbers can get, given how far each can. This is for claims, and is

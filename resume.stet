@@ -1,8 +1,8 @@
 // How a plan's stages and watchers carry on from a snapshot.
 import ./crossings { Watcher }
-import ./recipes { Id, recipe_of, watch_recipe_of }
+import ./recipes { recipe_of, watch_recipe_of }
 import ./smoothers/memory { resumed }
-import ./snapshot { Progress, Snapshot, Standing }
+import ./snapshot { Id, Progress, Snapshot, Standing }
 import ./stages { Formula, Stage, in_step, reaches_hold }
 
 // How many of the saved lines and watches a plan doesn't keep.
@@ -39,7 +39,7 @@ pub fn carry_on(
 fn id_of(saved: Snapshot, formula: Formula, ids: [Id?]) -> Id? {
   proved require formula.is_within(ids.size)
 
-  try saved.lines.position(try recipe_of(formula, ids))
+  try saved.lines.position(try recipe_of(formula, place => try ids.get(place)))
 }
 
 // Only the first stage of a kept line gets its memory, and any others repeat that one. Otherwise
@@ -142,7 +142,7 @@ fn watchers_for(saved: Snapshot, planned: [Watcher], ids: [Id?]) -> (List<Watche
 
   var watchers = copy planned, matched = List<Id?>.filled(planned.size, none)
   for at, watcher in planned {
-    recipe = watch_recipe_of(watcher, ids) else continue
+    recipe = watch_recipe_of(watcher, place => try ids.get(place)) else continue
     (id, Standing { side, quiet_left }) = saved.find_watch(recipe) else continue
     if quiet_left > watcher.quiet_time { return none }
     watchers[at] = Watcher { ..watcher, side, quiet_left }
@@ -156,7 +156,7 @@ fn watchers_for(saved: Snapshot, planned: [Watcher], ids: [Id?]) -> (List<Watche
 spec fn is_among(saved: Snapshot, id: Int, watchers: [Watcher], ids: [Id?]) -> Bool {
   any watcher in watchers {
     watcher.is_within(ids.size)
-      and watch_recipe_of(watcher, ids) is some(recipe)
+      and watch_recipe_of(watcher, place => try ids.get(place)) is some(recipe)
       and saved.has_recipe(id, recipe)
   }
 }

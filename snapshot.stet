@@ -8,7 +8,7 @@
 import bytes { Bytes }
 import ./crossings { Direction, QuietTime }
 import ./envelope { RestoreError }
-import ./recipes { Id, Recipe, WatchRecipe, Watched }
+import ./recipes { Recipe, WatchRecipe, Watched }
 import ./smoothers/memory { Memory }
 
 // Each line and each watch is here once, however often the network had it. A line's id is its
@@ -16,17 +16,23 @@ import ./smoothers/memory { Memory }
 // and its id is below `watch_count`.
 pub type Snapshot {
   pub final_count: Size,
-  pub lines: Map<Recipe, Progress>,
-  sides: Map<Watched, Direction>,  // The watches that have no quiet time.
-  quiet_watches: Map<(Watched, QuietTime), Standing> = Map(),
+  pub lines: Map<Recipe<Id>, Progress>,
+  sides: Map<Watched<Id>, Direction>,  // The watches that have no quiet time.
+  quiet_watches: Map<(Watched<Id>, QuietTime), Standing> = Map(),
 }
 
 Snapshot is Bytes
 
 // The body of a save in version 1.
-data SnapshotV1 { final_count: Size, lines: Map<Recipe, Progress>, sides: Map<Watched, Direction> }
+data SnapshotV1 {
+  final_count: Size,
+  lines: Map<Recipe<Id>, Progress>,
+  sides: Map<Watched<Id>, Direction>,
+}
 
 SnapshotV1 is Bytes
+
+pub type Id = Size
 
 // A line is warm once it has had a final value. Only a smoothed one has a memory.
 pub data Progress { is_warm: Bool, memory: Memory? }
@@ -35,13 +41,13 @@ pub data Progress { is_warm: Bool, memory: Memory? }
 pub data Standing { side: Direction, quiet_left: QuietTime }
 
 // Returns a snapshot that has no watches yet.
-pub fn Snapshot.new(final_count: Size, take lines: Map<Recipe, Progress>) -> Snapshot {
+pub fn Snapshot.new(final_count: Size, take lines: Map<Recipe<Id>, Progress>) -> Snapshot {
   Snapshot { final_count, lines, sides: Map() }
 }
 
 pub fn Snapshot.watch_count(self) -> Size { @sides.size + @quiet_watches.size }
 
-pub fn Snapshot.put_watch(edit self, recipe: WatchRecipe, standing: Standing) {
+pub fn Snapshot.put_watch(edit self, recipe: WatchRecipe<Id>, standing: Standing) {
   WatchRecipe { watched, quiet_time } = recipe
   if quiet_time == 0 {
     @sides[watched] = standing.side
@@ -51,7 +57,7 @@ pub fn Snapshot.put_watch(edit self, recipe: WatchRecipe, standing: Standing) {
 }
 
 // Returns the id and the standing of the watch that was saved with this recipe, if one was.
-pub fn Snapshot.find_watch(self, recipe: WatchRecipe) -> (Id, Standing)? {
+pub fn Snapshot.find_watch(self, recipe: WatchRecipe<Id>) -> (Id, Standing)? {
   claim if result is some((id, _)) { id < @watch_count() }
   claim every id in 0..@watch_count() {
     (result is some((found, _)) and found == id) == @has_recipe(id, recipe)
@@ -69,7 +75,7 @@ pub fn Snapshot.find_watch(self, recipe: WatchRecipe) -> (Id, Standing)? {
 
 // Whether the watch with this id was saved with this recipe. One that's forged as a quiet watch
 // with no quiet time has no recipe, so every plan leaves it out.
-pub spec fn Snapshot.has_recipe(self, id: Int, recipe: WatchRecipe) -> Bool {
+pub spec fn Snapshot.has_recipe(self, id: Int, recipe: WatchRecipe<Id>) -> Bool {
   0 <= id < @watch_count()
     and if id < @sides.size {
       recipe.quiet_time == 0 and @sides.key_at(id) == recipe.watched
