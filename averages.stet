@@ -117,31 +117,31 @@ pub fn Network.feed(edit self, reading: F64, mark: Mark) -> ignorable Report fai
       and result.values.size == old @stages.size
       and result.statuses.size == old @watchers.size
       and every at, watcher in old @watchers {
-        result.statuses[at]
-          == Status { ..watcher.status_at(result.values), side: @watchers[at].side }
+        result.statuses[at] == match mark {
+          :provisional => watcher.provisional_status(result.values)
+          :final => watcher.final_status(result.values)
+        }
       }
   }
 
   claim if succeeds and mark is :final {
     @watchers.size == old @watchers.size and every at, watcher in old @watchers {
-      @watchers[at] == watcher.after(result.values, result.statuses[at].crossing)
+      @watchers[at] == watcher.having_reported(result.statuses[at])
     }
   }
 
   if not is_in_range(reading) { fail BadReading { reading } }
   values = values_at(@stages, reading, proof_only(@age))
-  var statuses = @watchers.map(watcher => watcher.status_at(values))
-  if mark is :final {
-    keep(edit @stages, values, proof_only(@age))
-    for at, edit watcher in @watchers {
-      watcher = watcher.after(values, statuses[at].crossing)
-      statuses[at].side = watcher.side
-    }
-
-    @final_count += 1
-    @age += 1
+  if mark is :provisional {
+    statuses = @watchers.map(watcher => watcher.provisional_status(values))
+    return Report { mark, values, statuses, handles: @handles }
   }
 
+  statuses = @watchers.map(watcher => watcher.final_status(values))
+  keep(edit @stages, values, proof_only(@age))
+  for at, edit watcher in @watchers { watcher = watcher.having_reported(statuses[at]) }
+  @final_count += 1
+  @age += 1
   Report { mark, values, statuses, handles: @handles }
 }
 
@@ -186,7 +186,7 @@ pub fn Report.pending_crossing(self, watch: Watch) -> Direction? {
 pub fn Report.held_crossing(self, watch: Watch) -> Direction? {
   require @handles.has_watch(watch)
 
-  if @mark is :final { @statuses[watch.index].held } else { none }
+  @statuses[watch.index].held
 }
 
 // Returns the side of the other line that the watched one counts as being on, or none until it has

@@ -16,8 +16,7 @@ pub data Watcher {
   quiet_left: QuietTime = 0,  // What remains of the quiet time that its last crossing started.
 } where quiet_left <= quiet_time and (quiet_left == 0 or side is not none)
 
-// What a watch makes of one reading, if it's final. In a quiet time, its crossing is `held`
-// instead.
+// What a report says of a watch. In a quiet time, a crossing is `held` and not reported.
 pub data Status { side: Direction?, crossing: Direction? = none, held: Direction? = none }
 
 pub spec fn Watcher.is_within(self, stage_count: Int) -> Bool {
@@ -26,37 +25,32 @@ pub spec fn Watcher.is_within(self, stage_count: Int) -> Bool {
     and if @margin is some(margin) { margin < stage_count }
 }
 
-// Returns what the watch makes of these values, with the side that it had before them.
-pub fn Watcher.status_at(self, values: [F64?]) -> Status {
+// Returns what a final reading with these values reports, with the side that it leaves.
+pub fn Watcher.final_status(self, values: [F64?]) -> Status {
   proved require @is_within(values.size)
 
-  crossing = @crossing_at(values)
-  if @quiet_left > 0 {
-    Status { side: @side, held: crossing }
-  } else {
-    Status { side: @side, crossing }
-  }
-}
-
-// Returns the crossing that these values would make, quiet time aside. Lines that are level haven't
-// crossed yet, and nor have lines that part for the first time.
-fn Watcher.crossing_at(self, values: [F64?]) -> Direction? {
-  proved require @is_within(values.size)
-
-  before = try @side
-  now = try @side_at(values)
-  if now == before { none } else { now }
-}
-
-// Returns the watcher as it is once these values are final.
-pub fn Watcher.after(self, values: [F64?], crossing: Direction?) -> Watcher {
-  proved require @is_within(values.size), crossing == @status_at(values).crossing
+  now = @side_at(values)
+  if now is none or now == @side { return Status { side: @side } }
+  if @side is none { return Status { side: now } }  // Lines that first part haven't crossed.
 
   // The side stays as it was last reported, or the next crossing could go the same way again.
-  if @quiet_left > 0 { return Watcher { ..self, quiet_left: @quiet_left - 1 } }
-  if @side is none { return Watcher { ..self, side: @side_at(values) } }
-  side = crossing else return self
-  Watcher { ..self, side, quiet_left: @quiet_time }
+  if @quiet_left > 0 { return Status { side: @side, held: now } }
+  Status { side: now, crossing: now }
+}
+
+// A provisional reading has the crossing that it would make if it were final, but moves no side.
+pub fn Watcher.provisional_status(self, values: [F64?]) -> Status {
+  proved require @is_within(values.size)
+
+  Status { side: @side, crossing: @final_status(values).crossing }
+}
+
+// Returns the watcher as it is once it has reported this final status.
+pub fn Watcher.having_reported(self, status: Status) -> Watcher {
+  proved require status.side is not none or (@side is none and status.crossing is none)
+
+  quiet_left = if status.crossing is none { max(@quiet_left - 1, 0) } else { @quiet_time }
+  Watcher { ..self, side: status.side, quiet_left }
 }
 
 // Returns the side that these values put the line on, or none if they leave it where it was.

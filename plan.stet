@@ -273,8 +273,9 @@ pub fn Plan.bands(edit self, middle: Line, spread: Line, width: F64) -> Bands fa
 // With a margin, the line has crossed only once it's past the other by more than the margin's value
 // at that reading, whose sign is ignored. The watch then waits for the margin to warm up too.
 //
-// With a quiet time, the watch ignores that many final readings after each crossing that it
-// reports. A line that went across meanwhile crosses at the next one, if it's still across.
+// With a quiet time, the watch reports no crossing at that many final readings after each one that
+// it reports, and gives any that it would have as held. A line that went across meanwhile crosses
+// at the next final reading, if it's still across.
 pub fn Plan.watch(
   edit self,
   line: Line,
