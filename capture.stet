@@ -5,7 +5,7 @@ import ./smoothers/memory { memory_of }
 import ./snapshot { Id, Progress, Snapshot, Standing }
 import ./stages { Stage, in_step }
 
-// `age` is how many of the final readings these stages have had.
+// `age` is how many of the final readings came since the network was started or restored.
 pub fn snapshot_of(stages: [Stage], watchers: [Watcher], final_count: Size, age: Size) -> Snapshot {
   proved require in_step(stages, age), every watcher in watchers { watcher.is_within(stages.size) }
 

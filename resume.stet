@@ -76,7 +76,7 @@ fn stages_for(saved: Snapshot, planned: [Stage], ids: [Id?]) -> List<Stage>? {
     }
 
     id = ids[at] else {
-      stages.push(stage.after(stages))
+      stages.push(stage.with_warm_up(stages))
       continue
     }
 
@@ -110,7 +110,7 @@ fn kept_stage(take stage: Stage, progress: Progress, earlier: [Stage]) -> Stage?
     smoother = try resumed(smoother, try progress.memory, stage.reach)
   }
 
-  if not progress.is_warm { return stage.after(earlier) }
+  if not progress.is_warm { return stage.with_warm_up(earlier) }
   if stage.formula.slowest_input(earlier) > 0 or stage.formula.missing() > 0 { return none }
   Stage { ..stage, warm_up: 0 }
 }

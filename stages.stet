@@ -33,21 +33,22 @@ pub spec fn Formula.has_input(self, at: Int) -> Bool {
   }
 }
 
-// Whether the stages agree with their warm-ups, after this many final readings.
-pub spec fn in_step(stages: [Stage], final_count: Int) -> Bool {
-  every at in 0..stages.size { is_in_step(stages, at, final_count) }
+// Whether the stages agree with their warm-ups. Here and below, `age` is how many final readings
+// the network has had since it was started or restored.
+pub spec fn in_step(stages: [Stage], age: Int) -> Bool {
+  every at in 0..stages.size { is_in_step(stages, at, age) }
 }
 
 // A stage's inputs come before it, and warm up no later than it does. A smoother has been given
-// exactly the final values that its source has had. This is kept apart from `Stage.after`, so that
-// a slip there can't change both.
-spec fn is_in_step(stages: [Stage], at: Int, final_count: Int) -> Bool {
+// exactly the final values that its source has had. This is kept apart from `Stage.with_warm_up`,
+// so that a slip there can't change both.
+spec fn is_in_step(stages: [Stage], at: Int, age: Int) -> Bool {
   warm_up = stages[at].warm_up
   warm_up >= 0 and match stages[at].formula {
     :readings | :constant(_) => warm_up <= 1
     :smoothed(source, smoother) => source < at
       and warm_up >= stages[source].warm_up
-      and smoother.missing() == max(warm_up - max(final_count + 1, stages[source].warm_up), 0)
+      and smoother.missing() == max(warm_up - max(age + 1, stages[source].warm_up), 0)
     :scaled(source, _) | :repeated(source) =>
       source < at and follows(warm_up, stages[source].warm_up)
     :combined(left, _, right) => left < at
@@ -77,7 +78,7 @@ pub fn Formula.missing(self) -> Int {
 }
 
 // Returns the stage with the warm-up that it has after these stages, if it has shown nothing yet.
-pub fn Stage.after(take self, earlier: [Stage]) -> Stage {
+pub fn Stage.with_warm_up(take self, earlier: [Stage]) -> Stage {
   proved require @formula.is_within(earlier.size)
   proved require max(@formula.slowest_input(earlier), 1) + @formula.missing() <= Int.max_value()
 
@@ -124,10 +125,10 @@ pub spec fn are_in_reach(stages: [Stage], values: [F64?]) -> Bool {
 }
 
 // Returns each stage's value at this reading, or none where it's still warming up.
-pub fn values_at(stages: [Stage], reading: F64, final_count: ProofOnly<Size>) -> List<F64?> {
-  proved require in_step(stages, final_count), reaches_hold(stages), reading.abs() <= 1e100
+pub fn values_at(stages: [Stage], reading: F64, age: ProofOnly<Size>) -> List<F64?> {
+  proved require in_step(stages, age), reaches_hold(stages), reading.abs() <= 1e100
 
-  claim are_ready(stages, result, final_count + 1)
+  claim are_ready(stages, result, age + 1)
   claim are_in_reach(stages, result)
 
   var values = List<F64?>()
@@ -182,10 +183,10 @@ pub fn Operation.reach(self, left: F64, right: F64) -> F64 {
 }
 
 // Has the stages remember a final reading, given the values that `values_at` returned for it.
-pub fn keep(edit stages: [Stage], values: [F64?], final_count: ProofOnly<Size>) {
-  proved require in_step(stages, final_count), are_ready(stages, values, final_count + 1)
+pub fn keep(edit stages: [Stage], values: [F64?], age: ProofOnly<Size>) {
+  proved require in_step(stages, age), are_ready(stages, values, age + 1)
 
-  claim in_step(stages, final_count + 1)
+  claim in_step(stages, age + 1)
   claim if reaches_hold(old stages) { reaches_hold(stages) }
   claim every at in 0..stages.size { stages[at].warm_up == (old stages)[at].warm_up }
 
