@@ -6,15 +6,28 @@ import ./stages
 
 pub data Input { reading: F64, mark: Mark }
 
-// The other laws are about calls that return, so they'd allow a network that refused its own
-// plan's lines and watches. Here only checks inside `feed` may panic, and it isn't given either.
-pub fn own_lines_are_accepted(plan: Plan, line: Line, watch: Watch, inputs: [Input]) {
+fn start(plan: Plan, save: [u8]?) -> Network {
+  if save is some(bytes) { Network.restore(plan, bytes) } else { Network(plan) }
+}
+
+// ---- Starting a network ----
+
+// A network takes its plan's lines and watches, whether it's started afresh or restored from any
+// bytes. The other laws are about calls that return, so they'd allow one that refused them. Here
+// only checks inside `feed` may panic, and it isn't given either.
+pub fn lines_and_watches_are_accepted(
+  plan: Plan,
+  save: [u8]?,
+  line: Line,
+  watch: Watch,
+  inputs: [Input],
+) {
   proved require plan.has(line), plan.has_watch(watch)
 
   claim never panics except [Network.feed, stages.confine]
 
   _ = plan.warm_up(line)
-  var network = Network(plan)
+  var network = start(plan, save) catch _ { return }
   for input in inputs {
     _ = network.readings_left(line)
     report = network.feed(input.reading, input.mark) catch _ { continue }
@@ -23,23 +36,67 @@ pub fn own_lines_are_accepted(plan: Plan, line: Line, watch: Watch, inputs: [Inp
   }
 }
 
-// In any run, a line has a value exactly when the reading is at least the one that its warm-up
-// names. Provisional and refused readings don't move the count on.
-pub fn values_start_at_warm_up(plan: Plan, line: Line, inputs: [Input]) -> Bool {
+// A network watches what its plan asks for, so the laws below apply to it. A watch starts with no
+// side and isn't quiet, unless it's restored.
+pub fn watches_are_as_planned(
+  plan: Plan,
+  save: [u8]?,
+  watch: Watch,
+  line: Line,
+  other: Line,
+  margin: Line?,
+  quiet_time: QuietTime,
+) -> ProofOnly<Bool> {
+  proved require plan.watches(watch, line, other, margin, quiet_time)
+
+  claim if succeeds { result } else { save is not none }
+
+  network = start(plan, save)
+  spec side = if save is none { none } else { network.side(watch) }
+  proof_only(
+    network.is_watching(watch, line, other, margin, side)
+      and network.quiet_time(watch) == quiet_time
+      and (save is not none or network.quiet_left(watch) == 0)
+  )
+}
+
+// ---- Warm-ups ----
+
+// In any network, restored or not, a line has a value exactly from the reading that its count of
+// readings left names. `Network.new` claims that this count starts as the line's warm-up.
+// Provisional and refused readings don't move it on.
+pub fn values_start_when_promised(take network: Network, line: Line, inputs: [Input]) -> Bool {
   claim result
 
-  warm_up = plan.warm_up(line)
-  var network = Network(plan), final_count = 0
+  left = network.readings_left(line)
+  var final_count = 0
   for input in inputs {
-    invariant network.readings_left(line) == max(warm_up - final_count, 0)
+    invariant network.readings_left(line) == max(left - final_count, 0)
 
     report = network.feed(input.reading, input.mark) catch _ { continue }
-    if (report.value(line) is not none) != (final_count + 1 >= warm_up) { return false }
+    if (report.value(line) is not none) != (final_count + 1 >= left) { return false }
     if input.mark is :final { final_count += 1 }
   }
 
   true
 }
+
+// Nor does any line show a value while one of its inputs shows none.
+pub fn no_line_outruns_an_input(
+  take network: Network,
+  line: Line,
+  source: Line,
+  input: Input,
+) -> Bool {
+  proved require network.has_input(line, source)
+
+  claim if succeeds { result }
+
+  report = network.feed(input.reading, input.mark)
+  report.value(line) is none or report.value(source) is not none
+}
+
+// ---- Revisions ----
 
 // Any number of provisional readings followed by a final one leaves exactly the state, and gives
 // exactly the report, that the final one alone would.
@@ -75,6 +132,131 @@ pub fn previews_come_true(
   actual = (settled.value(line), settled.crossing(watch))
   proof_only(identical(previewed, actual))
 }
+
+// ---- The rule for a watch, and what it comes to with no margin ----
+
+// The whole rule for a watch. Only final readings count, and only once both lines and any margin
+// have values. The first at which the lines differ sets the side. After that, a crossing is due
+// exactly when the gap is past the margin on the opposite side. In a quiet time it's held, and
+// changes nothing. Otherwise it's reported, changes the side and starts a quiet time.
+pub fn a_watch_follows_its_rule(
+  take network: Network,
+  watch: Watch,
+  line: Line,
+  other: Line,
+  margin: Line?,
+  quiet_time: QuietTime,
+  first_side: Direction?,
+  first_wait: QuietTime,
+  inputs: [Input],
+) -> Bool {
+  proved require network.is_watching(watch, line, other, margin, first_side)
+  proved require network.quiet_time(watch) == quiet_time, network.quiet_left(watch) == first_wait
+
+  claim result
+
+  var side = first_side, wait: Int = first_wait
+  for input in inputs {
+    invariant network.is_watching(watch, line, other, margin, side)
+    invariant network.quiet_time(watch) == quiet_time and network.quiet_left(watch) == wait
+
+    report = network.feed(input.reading, input.mark) catch _ { continue }
+    shown_margin: F64? = if margin is some(given) { report.value(given) } else { 0.0 }
+    var due: Direction? = none
+    if input.mark is :final
+        and report.value(line) is some(a)
+        and report.value(other) is some(b)
+        and shown_margin is some(size) {
+      if side == :down and a - b > size.abs() { due = :up }
+      if side == :up and a - b < -size.abs() { due = :down }
+      if side is none and a != b {
+        side = if a > b { :up } else { :down }
+      }
+    }
+
+    var reported: Direction? = none, held: Direction? = none
+    if input.mark is :final and wait > 0 {
+      held = due
+      wait -= 1
+    } else if due is not none {
+      reported = due
+      side = due
+      wait = quiet_time
+    }
+
+    if report.crossing(watch) != reported or report.side(watch) != side { return false }
+    if report.held_crossing(watch) != held { return false }
+  }
+
+  true
+}
+
+// With no margin or quiet time, any gap counts. A crossing is reported exactly when a final reading
+// shows the two lines in the opposite order from the last final reading at which they differed.
+pub fn crossings_match_values(
+  take network: Network,
+  watch: Watch,
+  line: Line,
+  other: Line,
+  first_side: Direction?,
+  inputs: [Input],
+) -> Bool {
+  proved require network.is_watching(watch, line, other, none, first_side)
+  proved require network.quiet_time(watch) == 0
+
+  claim result
+
+  var side = first_side
+  for input in inputs {
+    invariant network.is_watching(watch, line, other, none, side) and network.quiet_time(watch) == 0
+
+    report = network.feed(input.reading, input.mark) catch _ { continue }
+    var wanted: Direction? = none
+    if input.mark is :final and report.value(line) is some(a) and report.value(other) is some(b) {
+      if side == :down and a > b { wanted = :up }
+      if side == :up and a < b { wanted = :down }
+      if a > b { side = :up } else if a < b { side = :down }
+    }
+
+    if report.crossing(watch) != wanted { return false }
+  }
+
+  true
+}
+
+// A margin that has shown 0 at every reading has given the same crossings as none, pending or not.
+pub fn a_zero_margin_is_none(
+  plan: Plan,
+  plain: Watch,
+  with_margin: Watch,
+  line: Line,
+  other: Line,
+  margin: Line,
+  quiet_time: QuietTime,
+  inputs: [Input],
+) -> Bool {
+  proved require plan.watches(plain, line, other, none, quiet_time)
+  proved require plan.watches(with_margin, line, other, margin, quiet_time)
+
+  claim result
+
+  var network = Network(plan)
+  for input in inputs {
+    invariant network.is_watching(plain, line, other, none, network.side(plain))
+    invariant network.is_watching(with_margin, line, other, margin, network.side(plain))
+    invariant network.quiet_time(with_margin) == network.quiet_time(plain)
+    invariant network.quiet_left(with_margin) == network.quiet_left(plain)
+
+    report = network.feed(input.reading, input.mark) catch _ { continue }
+    if report.value(margin) != 0.0 { return true }
+    if report.crossing(with_margin) != report.crossing(plain) { return false }
+    if report.pending_crossing(with_margin) != report.pending_crossing(plain) { return false }
+  }
+
+  true
+}
+
+// ---- What an alert can rely on, stated without that rule ----
 
 // Returns the crossings that are reported in any run, from any state. No two in a row go the same
 // way.
@@ -125,30 +307,6 @@ pub fn only_crossings_change_a_side(
   true
 }
 
-// A network watches what its plan asks for, so the laws below apply to it. A watch starts with no
-// side and isn't quiet, unless it's restored.
-pub fn watches_are_as_planned(
-  plan: Plan,
-  save: [u8]?,
-  watch: Watch,
-  line: Line,
-  other: Line,
-  margin: Line?,
-  quiet_time: QuietTime,
-) -> ProofOnly<Bool> {
-  proved require plan.watches(watch, line, other, margin, quiet_time)
-
-  claim if succeeds { result } else { save is not none }
-
-  network = if save is some(bytes) { Network.restore(plan, bytes) } else { Network(plan) }
-  spec side = if save is none { none } else { network.side(watch) }
-  proof_only(
-    network.is_watching(watch, line, other, margin, side)
-      and network.quiet_time(watch) == quiet_time
-      and (save is not none or network.quiet_left(watch) == 0)
-  )
-}
-
 // Nobody is flooded. Whatever the lines do, no crossing is reported or pending until as many final
 // readings as the quiet time have followed the last one that was reported.
 pub fn alerts_are_kept_apart(
@@ -176,138 +334,6 @@ pub fn alerts_are_kept_apart(
       has_crossed = true
       finals_since = 0
     }
-  }
-
-  true
-}
-
-// With no margin or quiet time, any gap counts. A crossing is reported exactly when a final reading
-// shows the two lines in the opposite order from the last final reading at which they differed.
-pub fn crossings_match_values(
-  take network: Network,
-  watch: Watch,
-  line: Line,
-  other: Line,
-  first_side: Direction?,
-  inputs: [Input],
-) -> Bool {
-  proved require network.is_watching(watch, line, other, none, first_side)
-  proved require network.quiet_time(watch) == 0
-
-  claim result
-
-  var side = first_side
-  for input in inputs {
-    invariant network.is_watching(watch, line, other, none, side) and network.quiet_time(watch) == 0
-
-    report = network.feed(input.reading, input.mark) catch _ { continue }
-    var wanted: Direction? = none
-    if input.mark is :final and report.value(line) is some(a) and report.value(other) is some(b) {
-      if side == :down and a > b { wanted = :up }
-      if side == :up and a < b { wanted = :down }
-      if a > b { side = :up } else if a < b { side = :down }
-    }
-
-    if report.crossing(watch) != wanted { return false }
-  }
-
-  true
-}
-
-// With just a margin, readings are ignored until all three lines have values. Then the first final
-// one at which the two differ sets the side. After that, a crossing is reported exactly when the
-// gap is past the margin on the opposite side, and nothing else changes the side.
-pub fn crossings_pass_the_margin(
-  take network: Network,
-  watch: Watch,
-  line: Line,
-  other: Line,
-  margin: Line,
-  first_side: Direction?,
-  inputs: [Input],
-) -> Bool {
-  proved require network.is_watching(watch, line, other, margin, first_side)
-  proved require network.quiet_time(watch) == 0
-
-  claim result
-
-  var side = first_side
-  for input in inputs {
-    invariant network.is_watching(watch, line, other, margin, side)
-      and network.quiet_time(watch) == 0
-
-    report = network.feed(input.reading, input.mark) catch _ { continue }
-    var wanted: Direction? = none
-    if input.mark is :final
-        and report.value(line) is some(a)
-        and report.value(other) is some(b)
-        and report.value(margin) is some(size) {
-      if side == :down and a - b > size.abs() { wanted = :up }
-      if side == :up and a - b < -size.abs() { wanted = :down }
-      if side is none and a != b {
-        side = if a > b { :up } else { :down }
-      }
-
-      side = wanted else side
-    }
-
-    if report.crossing(watch) != wanted { return false }
-  }
-
-  true
-}
-
-// With a quiet time, those rules hold at every final reading but the quiet ones, which give their
-// crossing as held, report nothing and leave the side alone. Only a reported crossing starts a
-// quiet time. Every report gives the side that these rules have set.
-pub fn crossings_wait_out_the_quiet_time(
-  take network: Network,
-  watch: Watch,
-  line: Line,
-  other: Line,
-  margin: Line?,
-  quiet_time: QuietTime,
-  first_side: Direction?,
-  first_wait: QuietTime,
-  inputs: [Input],
-) -> Bool {
-  proved require network.is_watching(watch, line, other, margin, first_side)
-  proved require network.quiet_time(watch) == quiet_time, network.quiet_left(watch) == first_wait
-
-  claim result
-
-  var side = first_side, wait: Int = first_wait
-  for input in inputs {
-    invariant network.is_watching(watch, line, other, margin, side)
-    invariant network.quiet_time(watch) == quiet_time and network.quiet_left(watch) == wait
-
-    report = network.feed(input.reading, input.mark) catch _ { continue }
-    shown_margin: F64? = if margin is some(given) { report.value(given) } else { 0.0 }
-    var wanted: Direction? = none, held: Direction? = none
-    if input.mark is :final and wait > 0 {
-      wait -= 1
-      if report.value(line) is some(a)
-          and report.value(other) is some(b)
-          and shown_margin is some(size) {
-        if side == :down and a - b > size.abs() { held = :up }
-        if side == :up and a - b < -size.abs() { held = :down }
-      }
-    } else if input.mark is :final
-        and report.value(line) is some(a)
-        and report.value(other) is some(b)
-        and shown_margin is some(size) {
-      if side == :down and a - b > size.abs() { wanted = :up }
-      if side == :up and a - b < -size.abs() { wanted = :down }
-      if side is none and a != b {
-        side = if a > b { :up } else { :down }
-      }
-
-      side = wanted else side
-      if wanted is not none { wait = quiet_time }
-    }
-
-    if report.crossing(watch) != wanted or report.side(watch) != side { return false }
-    if report.held_crossing(watch) != held { return false }
   }
 
   true
@@ -357,91 +383,7 @@ pub fn no_overload_goes_unseen(
   if a - b > size.abs() { told == :up } else if a - b < -size.abs() { told == :down } else { true }
 }
 
-// A margin that has shown 0 at every reading has given the same crossings as none, pending or not.
-pub fn a_zero_margin_is_none(
-  plan: Plan,
-  plain: Watch,
-  with_margin: Watch,
-  line: Line,
-  other: Line,
-  margin: Line,
-  quiet_time: QuietTime,
-  inputs: [Input],
-) -> Bool {
-  proved require plan.watches(plain, line, other, none, quiet_time)
-  proved require plan.watches(with_margin, line, other, margin, quiet_time)
-
-  claim result
-
-  var network = Network(plan)
-  for input in inputs {
-    invariant network.is_watching(plain, line, other, none, network.side(plain))
-    invariant network.is_watching(with_margin, line, other, margin, network.side(plain))
-    invariant network.quiet_time(with_margin) == network.quiet_time(plain)
-    invariant network.quiet_left(with_margin) == network.quiet_left(plain)
-
-    report = network.feed(input.reading, input.mark) catch _ { continue }
-    if report.value(margin) != 0.0 { return true }
-    if report.crossing(with_margin) != report.crossing(plain) { return false }
-    if report.pending_crossing(with_margin) != report.pending_crossing(plain) { return false }
-  }
-
-  true
-}
-
-// Whatever the bytes are, a network that's restored from them takes its plan's lines and watches.
-pub fn restored_lines_are_accepted(
-  plan: Plan,
-  save: [u8],
-  line: Line,
-  watch: Watch,
-  inputs: [Input],
-) {
-  proved require plan.has(line), plan.has_watch(watch)
-
-  claim never panics except [Network.feed, stages.confine]
-
-  var network = Network.restore(plan, save) catch _ { return }
-  for input in inputs {
-    _ = network.readings_left(line)
-    report = network.feed(input.reading, input.mark) catch _ { continue }
-    _ = (report.value(line), report.crossing(watch), report.pending_crossing(watch))
-    _ = (report.side(watch), report.held_crossing(watch))
-  }
-}
-
-// In any network, restored or not, a line has a value exactly from the reading that its count of
-// readings left names.
-pub fn values_start_when_promised(take network: Network, line: Line, inputs: [Input]) -> Bool {
-  claim result
-
-  left = network.readings_left(line)
-  var final_count = 0
-  for input in inputs {
-    invariant network.readings_left(line) == max(left - final_count, 0)
-
-    report = network.feed(input.reading, input.mark) catch _ { continue }
-    if (report.value(line) is not none) != (final_count + 1 >= left) { return false }
-    if input.mark is :final { final_count += 1 }
-  }
-
-  true
-}
-
-// Nor does any line show a value while one of its inputs shows none.
-pub fn no_line_outruns_an_input(
-  take network: Network,
-  line: Line,
-  source: Line,
-  input: Input,
-) -> Bool {
-  proved require network.has_input(line, source)
-
-  claim if succeeds { result }
-
-  report = network.feed(input.reading, input.mark)
-  report.value(line) is none or report.value(source) is not none
-}
+// ---- Saves ----
 
 // Under any plan, a restore gives the count of final readings that the saved network had.
 pub fn the_count_is_restored(network: Network, plan: Plan) -> Bool {
