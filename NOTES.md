@@ -22,5 +22,9 @@
 ## Other rules
 - An adaptive average starts from the source's value just before its own first one.
 - If an adaptive average's source stood still for the whole period, it moves at its fast speed.
+- A line's reach is 1e100 for the readings, a constant's own size, and the source's reach for an average or a deviation. Scaling multiplies it, a sum or a difference adds the two, and a band's is the middle's plus width × the spread's.
+- A refusal of a number or a reading holds the very number that was refused.
 - As a constant or a factor, 0 and -0 are different numbers, since their lines differ in a bit. The two bands of width 0 are different lines too. A band's width has no sign, so bands of width 2 and -2 are the same lines.
-- A network's counts of what was left out are those of the restore that made it, however many readings it has had since. They aren't saved.
+- A network's counts of what was left out are those of the restore that made it, however many readings it has had since. They aren't saved, and they're 0 in a network that was started afresh.
+- A new line's readings left after a restore are as in README.md's table of warm-ups, where w is the most that any of its inputs has left, and at least 1. `plan.warm_up` still answers for a network that's started afresh.
+- A save whose count of final readings is over 2^55 is taken for damaged, which leaves a forged count no way to overflow.
