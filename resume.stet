@@ -171,7 +171,6 @@ fn count_left_out(saved_count: Size, matched: [Id?]) -> Size {
 
   var is_kept = List.filled(saved_count, false)
   for at, id in matched {
-    invariant is_kept.size == saved_count
     invariant every other in 0..saved_count { is_kept[other] == matched[..at].has(other) }
 
     if id is some(kept) { is_kept[kept] = true }
